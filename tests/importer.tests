@@ -1,0 +1,41 @@
+// A batch function for the tests. Its items are their own positions, and it keeps each batch.
+
+import batches { Answer, Options, Report }
+
+pub const plenty = Options { max_calls: 1_000_000 }
+
+pub data Import { report: Report<Int, Text>, submitted: List<List<Int>> }
+
+pub fn positions(count: Size) -> List<Int> { List.filled_by(count, position => position) }
+
+pub fn import_with(
+  count: Size,
+  options: Options,
+  answer: fn([Int]) -> Answer<Int, Text>,
+) -> Import {
+  var submitted = List<List<Int>>()
+  report = batches.run(positions(count), options, batch => {
+    submitted.push(copy batch)
+    answer(batch)
+  })
+
+  Import { report, submitted }
+}
+
+// An item's result is ten times the item.
+pub fn accept(batch: [Int]) -> Answer<Int, Text> { :accepted(batch.map(item => item * 10)) }
+
+pub fn import_rejecting(count: Size, options: Options, is_bad: fn(Int) -> Bool) -> Import {
+  import_with(count, options, batch => if batch.any(is_bad) {
+    :rejected("bad")
+  } else {
+    accept(batch)
+  })
+}
+
+// Whether the run finished with just the bad items failed, and the right result for each other one.
+pub fn Import.isolated(self, is_bad: fn(Int) -> Bool) -> Bool {
+  @report.stop is :finished and positions(@report.outcomes.size).all(item => {
+    @report.outcomes[item] == if is_bad(item) { :failed("bad") } else { :succeeded(item * 10) }
+  })
+}
