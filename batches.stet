@@ -10,6 +10,7 @@ import ./report
 pub type Report<Output: Owned, Cause: Owned> = report.Report<Output, Cause>
 pub type Outcome<Output: Owned, Cause: Owned> = report.Outcome<Output, Cause>
 pub type Effect = report.Effect
+pub type Unsettled = report.Unsettled
 pub type Stop = report.Stop
 pub type ResultCount = report.ResultCount
 pub type BatchSize = planner.BatchSize

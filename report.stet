@@ -25,3 +25,40 @@ pub data Report<Output: Owned, Cause: Owned> {
   calls: Size,
   stop: Stop,
 }
+
+// The positions of the items that a run never settled, in input order.
+pub data Unsettled { not_applied: List<Int>, maybe_applied: List<Int> }
+
+// Returns the position and the result of each item that succeeded, in input order.
+pub fn Report.results<Output: Owned + Copy, Cause: Owned>(self) -> List<(Int, Output)> {
+  var results = List<(Int, Output)>()
+  for position, outcome in @outcomes {
+    if outcome is :succeeded(output) { results.push((position, output)) }
+  }
+
+  results
+}
+
+// Returns the positions of the failed items for each cause. The positions are in input order, and
+// the causes are in the order of their first items.
+pub fn Report.failures<Output: Owned, Cause: Owned + Copy + Key>(self) -> Map<Cause, List<Int>> {
+  var groups = Map<Cause, List<Int>>()
+  for position, outcome in @outcomes {
+    if outcome is :failed(cause) { groups.get_or_insert(cause, []).push(position) }
+  }
+
+  groups
+}
+
+pub fn Report.unsettled(self) -> Unsettled {
+  var not_applied = List<Int>(), maybe_applied = List<Int>()
+  for position, outcome in @outcomes {
+    match outcome {
+      :unsettled(:not_applied) => not_applied.push(position)
+      :unsettled(:maybe_applied) => maybe_applied.push(position)
+      :succeeded(_) | :failed(_) => {}
+    }
+  }
+
+  Unsettled { not_applied, maybe_applied }
+}

@@ -1,0 +1,35 @@
+import batches { Outcome, Report, Unsettled }
+import ./importer { positions }
+
+type Problem = duplicate | too_long
+
+test "a report lists the results, the failures by cause and the unsettled items" {
+  report = Report<Text, Problem> {
+    outcomes: [
+      :failed(:too_long),
+      :succeeded("b"),
+      :failed(:duplicate),
+      :unsettled(:not_applied),
+      :failed(:too_long),
+      :succeeded("a"),
+      :unsettled(:maybe_applied),
+      :unsettled(:not_applied),
+    ],
+    calls: 9,
+    stop: :out_of_calls,
+  }
+
+  expect report.results() == [(1, "b"), (5, "a")]
+  expect report.failures().into_list() == [(:too_long, [0, 4]), (:duplicate, [2])]
+  expect report.unsettled() == Unsettled { not_applied: [3, 7], maybe_applied: [6] }
+}
+
+test "the lists hold each item once, in input order" (outcomes: List<Outcome<u8, Problem>>) {
+  report = Report { outcomes, calls: 0, stop: :finished }
+  var lists = report.failures().values()
+  lists.push(report.results().map(((position, _)) => position))
+  lists.push(report.unsettled().not_applied)
+  lists.push(report.unsettled().maybe_applied)
+  expect lists.all(list => list.is_sorted())
+  expect lists.flat_map(list => list).sorted() == positions(outcomes.size)
+}
