@@ -11,7 +11,7 @@ pub type Report<Output: Owned, Cause: Owned> = report.Report<Output, Cause>
 pub type Outcome<Output: Owned, Cause: Owned> = report.Outcome<Output, Cause>
 pub type Effect = report.Effect
 pub type Unsettled = report.Unsettled
-pub type Stop = report.Stop
+pub type Stop<Cause: Owned> = report.Stop<Cause>
 pub type ResultCount = report.ResultCount
 pub type BatchSize = planner.BatchSize
 
@@ -28,10 +28,16 @@ pub type Answer<Output: Owned, Cause: Owned> =
   | accepted(List<Output>)
   // It applied nothing, because of something in the batch.
   | rejected(Cause)
+  // It applied nothing, and the items aren't at fault, as when a connection is refused. This stops
+  // the run.
+  | unavailable(Cause)
+  // It may have applied the batch, as when a request times out. This stops the run.
+  | unknown(Cause)
 
 // Submits the items to `apply`, one batch at a time, and reports how each of them ended.
 //
-// `apply` can't fail, since the caller would then lose the record of what had been applied.
+// `apply` can't fail, since the caller would then lose the record of what had been applied. It
+// catches its own failures, and answers with what they mean for the batch.
 pub fn run<Item, Output: Owned, Cause: Owned>(
   items: [Item],
   options: Options,
@@ -39,7 +45,7 @@ pub fn run<Item, Output: Owned, Cause: Owned>(
 ) -> Report<Output, Cause> {
   var ledger = Ledger<Output, Cause>.new(items.size)
   var planner = Planner.new(options.max_batch_size else max(items.size, 1))
-  var calls = 0, stop: Stop? = none
+  var calls = 0, stop: Stop<Cause>? = none
 
   while stop is none and ledger.remaining() is some(remaining) {
     if calls == options.max_calls {
@@ -60,7 +66,7 @@ fn record<Output: Owned, Cause: Owned>(
   edit planner: Planner,
   batch: Span,
   take answer: Answer<Output, Cause>,
-) -> Stop? {
+) -> Stop<Cause>? {
   match take answer {
     :accepted(outputs) => {
       if outputs.size != batch.size() {
@@ -75,6 +81,11 @@ fn record<Output: Owned, Cause: Owned>(
     :rejected(cause) => {
       if batch.size() == 1 { ledger.blame(batch.start, cause) }
       planner.note_rejected(batch)
+    }
+    :unavailable(cause) => return :unavailable(cause)
+    :unknown(cause) => {
+      ledger.mark_maybe_applied(batch)
+      return :unknown(cause)
     }
   }
 

@@ -10,9 +10,12 @@ pub type Outcome<Output: Owned, Cause: Owned> =
 pub type Effect = not_applied | maybe_applied
 
 // Why a run ended. Some items are unsettled unless it's `finished`.
-pub type Stop =
+pub type Stop<Cause: Owned> =
   | finished
   | out_of_calls
+  // The batch function gave the answer of the same name.
+  | unavailable(Cause)
+  | unknown(Cause)
   // The batch function accepted a batch, but didn't return one result for each item.
   | wrong_result_count(ResultCount)
 
@@ -23,7 +26,7 @@ pub data Report<Output: Owned, Cause: Owned> {
   outcomes: List<Outcome<Output, Cause>>,
   // How many times the batch function was called.
   calls: Size,
-  stop: Stop,
+  stop: Stop<Cause>,
 }
 
 // The positions of the items that a run never settled, in input order.

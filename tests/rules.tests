@@ -1,0 +1,81 @@
+// Holds the rules in NOTES.md against a log of the calls, for batch functions that answer anything.
+
+import batches { Answer, Options, Report }
+import random
+import ./importer { positions }
+
+data Call { batch: List<Int>, answer: Answer<Text, Int> }
+
+// A result names its item and its call, and a cause is the number of its call.
+fn random_answer(
+  edit rng: random.Rng,
+  batch: [Int],
+  call: Int,
+  percent_rejected: Int,
+) -> Answer<Text, Int> {
+  match rng.below(200) {
+    0 => return :unavailable(call)
+    1 => return :unknown(call)
+    2 => return :accepted(List.filled(rng.below(3), "stray"))
+    else => {}
+  }
+
+  if rng.below(100) >= percent_rejected { return :accepted(batch.map(item => "{item} in {call}")) }
+  :rejected(call)
+}
+
+fn may_have_applied(call: Call) -> Bool { call.answer is :accepted(_) | :unknown(_) }
+
+fn check_item(item: Int, report: Report<Text, Int>, log: [Call]) {
+  calls = log.filter(call => call.batch.has(item))
+  for index, call in calls {
+    if may_have_applied(call) or call.batch.size == 1 { expect index == calls.size - 1 }
+  }
+
+  match report.outcomes[item] {
+    :succeeded(output) => {
+      expect calls.last() is some(call)
+        and call.answer is :accepted(outputs)
+        and outputs.size == call.batch.size
+        and outputs[item - call.batch[0]] == output
+    }
+    :failed(cause) => expect calls.last() == Call { batch: [item], answer: :rejected(cause) }
+    :unsettled(effect) => {
+      expect report.stop is not :finished
+      expect (effect is :maybe_applied) == calls.any(may_have_applied)
+      expect not calls.any(
+        call => call.answer is :accepted(outputs) and outputs.size == call.batch.size
+      )
+    }
+  }
+}
+
+fn check_random_run(seed: Int) {
+  var rng = random.new(seed), log = List<Call>()
+  count = rng.below(60)
+  percent_rejected = rng.below(101)
+  options = Options { max_calls: rng.below(120), max_batch_size: 1 + rng.below(70) }
+  report = batches.run(positions(count), options, batch => {
+    answer = random_answer(edit rng, batch, log.size, percent_rejected)
+    log.push(Call { batch: copy batch, answer })
+    answer
+  })
+
+  expect report.calls == log.size and log.size <= options.max_calls
+  if report.stop is :out_of_calls { expect log.size == options.max_calls }
+  if report.stop is not :finished {
+    expect report.outcomes.any(outcome => outcome is :unsettled(_))
+  }
+
+  expect log.all(call => 1 <= call.batch.size <= (options.max_batch_size else count))
+  expect log.filter(may_have_applied).flat_map(call => call.batch).is_sorted()
+
+  expect report.outcomes.size == count
+  for item in 0..count { check_item(item, report, log) }
+}
+
+test "the rules hold in 2,000 fixed runs" {
+  for seed in 0..2000 { check_random_run(seed) }
+}
+
+test "the rules hold whatever the batch function answers" (seed: Int) { check_random_run(seed) }
