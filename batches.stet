@@ -6,6 +6,7 @@ pub module
 import ./ledger { Ledger, Span }
 import ./planner { Planner }
 import ./report
+import ./sizing
 
 pub type Report<Output: Owned, Cause: Owned> = report.Report<Output, Cause>
 pub type Outcome<Output: Owned, Cause: Owned> = report.Outcome<Output, Cause>
@@ -13,7 +14,7 @@ pub type Effect = report.Effect
 pub type Unsettled = report.Unsettled
 pub type Stop<Cause: Owned> = report.Stop<Cause>
 pub type ResultCount = report.ResultCount
-pub type BatchSize = planner.BatchSize
+pub type BatchSize = sizing.BatchSize
 
 pub data Options {
   // The most times that the batch function may be called.

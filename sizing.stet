@@ -1,0 +1,29 @@
+// Chooses the size of a fresh batch from the failure rate seen so far. A batch that's about as
+// likely to be accepted as rejected tells the most, and that's a little over half the mean gap
+// between failures.
+
+pub type BatchSize = Size where it >= 1
+
+pub type Sizer {
+  max_size: BatchSize,
+  // A moving geometric mean of the gaps between failures. For failures that come at random, that's
+  // about 0.56 of their plain mean. It also falls from a million to 1 in five failures, so a list
+  // that's all bad wastes few large batches.
+  typical_gap: BatchSize,
+  accepted_since_failure: Size = 0,
+}
+
+// Until something fails, batches are as large as they may be.
+pub fn Sizer.new(max_size: BatchSize) -> Sizer { Sizer { max_size, typical_gap: max_size } }
+
+// Once the good items outlast the typical gap, each accepted batch doubles the next.
+pub fn Sizer.size(self) -> BatchSize { min(max(@typical_gap, @accepted_since_failure), @max_size) }
+
+pub fn Sizer.note_accepted(edit self, count: Size) { @accepted_since_failure += count }
+
+pub fn Sizer.note_failure(edit self) {
+  // A gap includes the failure that ends it. The product can be too large for an Int.
+  mean = (F64(@typical_gap) * F64(@accepted_since_failure + 1)).sqrt()
+  @typical_gap = mean.to_int_clamped(1, @max_size)
+  @accepted_since_failure = 0
+}

@@ -1,0 +1,35 @@
+// How many calls a run takes.
+
+import random
+import ./importer { import_rejecting, plenty }
+
+const count = 10_000
+
+// Says which items are bad.
+fn scatter(per_thousand: Int, seed: Int) -> List<Bool> {
+  var rng = random.new(seed)
+  List.filled_by(count, _ => rng.below(1000) < per_thousand)
+}
+
+// The calls that the usual method takes, which tries both halves of each rejected batch.
+fn calls_by_halving(bad: [Bool]) -> Int {
+  if bad.size == 1 or not bad.has(true) { return 1 }
+  1 + calls_by_halving(bad[..bad.size / 2]) + calls_by_halving(bad[bad.size / 2..])
+}
+
+test "scattered failures take a fifth fewer calls than plain halving" {
+  bad = scatter(each(1, 10, 50, 100, 300, 500), each(1, 2, 3))
+  run = import_rejecting(count, plenty, item => bad[item])
+  expect run.isolated(item => bad[item])
+  expect run.report.calls <= calls_by_halving(bad) * 4 / 5
+}
+
+test "a list that's all bad takes little more than a call for each item" {
+  run = import_rejecting(count, plenty, _ => true)
+  expect run.isolated(_ => true) and run.report.calls <= count + 30
+}
+
+test "batches grow again after a bad stretch" {
+  run = import_rejecting(count, plenty, item => item < 100)
+  expect run.isolated(item => item < 100) and run.report.calls <= 100 + 40
+}
