@@ -29,6 +29,9 @@ pub type Answer<Output: Owned, Cause: Owned> =
   | accepted(List<Output>)
   // It applied nothing, because of something in the batch.
   | rejected(Cause)
+  // The same, with a hint: the index in this batch of the item that seems to be at fault. A right
+  // hint saves calls, and a wrong one can't get an item blamed.
+  | rejected_at(Int, Cause)
   // It applied nothing, and the items aren't at fault, as when a connection is refused. This stops
   // the run.
   | unavailable(Cause)
@@ -80,8 +83,12 @@ fn record<Output: Owned, Cause: Owned>(
       planner.note_accepted(batch)
     }
     :rejected(cause) => {
-      if batch.size() == 1 { ledger.blame(batch.start, cause) }
-      planner.note_rejected(batch)
+      ledger.reject(batch, cause)
+      planner.note_rejected(batch, hint: none)
+    }
+    :rejected_at(hint, cause) => {
+      ledger.reject(batch, cause)
+      planner.note_rejected(batch, hint)
     }
     :unavailable(cause) => return :unavailable(cause)
     :unknown(cause) => {

@@ -31,9 +31,11 @@ pub fn Ledger.accept(edit self, batch: Span, take outputs: List<Output>) {
   @first_open = batch.end
 }
 
-pub fn Ledger.blame(edit self, position: Size, take cause: Cause) {
-  @outcomes[position] = :failed(cause)
-  @first_open = position + 1
+// Blames the batch's item if it was alone. Otherwise they all stay open.
+pub fn Ledger.reject(edit self, batch: Span, take cause: Cause) {
+  if batch.size() > 1 { return }
+  @outcomes[batch.start] = :failed(cause)
+  @first_open = batch.end
 }
 
 pub fn Ledger.mark_maybe_applied(edit self, batch: Span) {

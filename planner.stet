@@ -4,10 +4,20 @@
 import ./ledger { Span }
 import ./sizing { BatchSize, Sizer }
 
+// The search for the first culprit in a rejected batch.
+type Search {
+  // The culprit is somewhere before this position.
+  end: Size,
+  // The position that the batch function hinted at, if that item is still open.
+  suspect: Size?,
+}
+
 pub type Planner {
   sizer: Sizer,
-  // While a rejected batch is being split, its culprit is somewhere before this position.
-  search_end: Size? = none,
+  search: Search? = none,
+  // Following wrong hints could take a call for each item. So once one has misled a search, they
+  // are ignored until halving finds the very item that one pointed at.
+  trusts_hints: Bool = true,
 }
 
 pub fn Planner.new(max_batch_size: BatchSize) -> Planner {
@@ -15,25 +25,57 @@ pub fn Planner.new(max_batch_size: BatchSize) -> Planner {
 }
 
 pub fn Planner.propose(self, remaining: Span) -> Span {
-  // If a first half is accepted, the culprit is in the second, so that's halved without being
-  // tried.
-  size = if @search_end is some(end) { max((end - remaining.start) / 2, 1) } else { @sizer.size() }
+  size = @size_from(remaining.start)
   Span { start: remaining.start, end: min(remaining.start + size, remaining.end) }
+}
+
+fn Planner.size_from(self, start: Size) -> BatchSize {
+  search = @search else return @sizer.size()
+
+  // The items before the suspect go first, and then the suspect alone.
+  if @trusts_hints and search.suspect is some(suspect) { return max(suspect - start, 1) }
+
+  // If this half is accepted, the culprit is in the other, which is halved without being tried.
+  max((search.end - start) / 2, 1)
 }
 
 pub fn Planner.note_accepted(edit self, batch: Span) {
   @sizer.note_accepted(batch.size())
+  edit search = @search else return
+  if search.suspect is some(suspect) and suspect < batch.end {
+    search.suspect = none
+    @trusts_hints = false
+  }
 
   // A batch can be rejected with no item to blame, as when it's too large. That's a failure too.
-  if @search_end == batch.end { @end_search() }
+  if search.end == batch.end { @end_search() }
 }
 
-pub fn Planner.note_rejected(edit self, batch: Span) {
-  if batch.size() == 1 { @end_search() } else { @search_end = batch.end }
+// The hint is an index into the batch, and is ignored if it's outside it.
+pub fn Planner.note_rejected(edit self, batch: Span, hint: Int?) {
+  if @search is some(search) and search.suspect is some(suspect) {
+    if suspect >= batch.end {
+      @trusts_hints = false
+    } else if batch.size() == 1 {
+      @trusts_hints = true
+    }
+  }
+
+  if batch.size() == 1 {
+    @end_search()
+  } else {
+    suspect: Size? = if hint is some(index) and 0 <= index < batch.size() {
+      batch.start + index
+    } else {
+      none
+    }
+
+    @search = Search { end: batch.end, suspect }
+  }
 }
 
 // Nothing is known about the items after a culprit, so they start a fresh batch.
 fn Planner.end_search(edit self) {
-  @search_end = none
+  @search = none
   @sizer.note_failure()
 }

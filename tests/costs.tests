@@ -1,7 +1,7 @@
 // How many calls a run takes.
 
 import random
-import ./importer { import_rejecting, plenty }
+import ./importer { import_hinting, import_rejecting, plenty }
 
 const count = 10_000
 
@@ -32,4 +32,42 @@ test "a list that's all bad takes little more than a call for each item" {
 test "batches grow again after a bad stretch" {
   run = import_rejecting(count, plenty, item => item < 100)
   expect run.isolated(item => item < 100) and run.report.calls <= 100 + 40
+}
+
+test "right hints take under five calls for each bad item" {
+  bad = scatter(each(10, 50, 100), each(1, 2, 3))
+  run = import_hinting(
+    count,
+    plenty,
+    item => bad[item],
+    batch => {
+      batch.find_where(item => bad[item]) else panic("a rejected batch has a bad item")
+    },
+  )
+
+  expect run.isolated(item => bad[item])
+  expect run.report.calls < 5 * bad.count(is_bad => is_bad)
+}
+
+type PoorHint = first_item | last_item | middle_item | last_culprit | off_by_one
+
+test "poor hints cost at most two more calls for each bad item" {
+  bad = scatter(each(1, 10, 100), 1)
+  kind = each(PoorHint.all)
+  run = import_hinting(
+    count,
+    plenty,
+    item => bad[item],
+    batch => match kind {
+      :first_item => 0
+      :last_item => batch.size - 1
+      :middle_item => batch.size / 2
+      :last_culprit => batch.find_last_where(item => bad[item]) else 0
+      :off_by_one => (batch.find_where(item => bad[item]) else 0) + 1
+    },
+  )
+
+  unhinted = import_rejecting(count, plenty, item => bad[item])
+  expect run.isolated(item => bad[item])
+  expect run.report.calls <= unhinted.report.calls + 2 * bad.count(is_bad => is_bad)
 }

@@ -39,3 +39,17 @@ pub fn Import.isolated(self, is_bad: fn(Int) -> Bool) -> Bool {
     @report.outcomes[item] == if is_bad(item) { :failed("bad") } else { :succeeded(item * 10) }
   })
 }
+
+// Like import_rejecting, but `hint` picks an index in each batch that's rejected.
+pub fn import_hinting(
+  count: Size,
+  options: Options,
+  is_bad: fn(Int) -> Bool,
+  hint: fn([Int]) -> Int,
+) -> Import {
+  import_with(count, options, batch => if batch.any(is_bad) {
+    :rejected_at(hint(batch), "bad")
+  } else {
+    accept(batch)
+  })
+}

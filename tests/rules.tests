@@ -21,7 +21,11 @@ fn random_answer(
   }
 
   if rng.below(100) >= percent_rejected { return :accepted(batch.map(item => "{item} in {call}")) }
-  :rejected(call)
+  if rng.below(2) == 0 {
+    :rejected(call)
+  } else {
+    :rejected_at(rng.below(batch.size + 2) - 1, call)
+  }
 }
 
 fn may_have_applied(call: Call) -> Bool { call.answer is :accepted(_) | :unknown(_) }
@@ -39,7 +43,12 @@ fn check_item(item: Int, report: Report<Text, Int>, log: [Call]) {
         and outputs.size == call.batch.size
         and outputs[item - call.batch[0]] == output
     }
-    :failed(cause) => expect calls.last() == Call { batch: [item], answer: :rejected(cause) }
+    :failed(cause) => {
+      expect calls.last() is some(call)
+        and call.batch == [item]
+        and call.answer is :rejected(given) | :rejected_at(_, given)
+        and given == cause
+    }
     :unsettled(effect) => {
       expect report.stop is not :finished
       expect (effect is :maybe_applied) == calls.any(may_have_applied)
