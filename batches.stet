@@ -21,6 +21,15 @@ pub data Options {
   max_calls: Size,
   // The most items in one batch. Without a limit, the first batch is the whole list.
   max_batch_size: BatchSize? = none,
+  // Failures look general once this many items in a row have failed alone, with nothing accepted in
+  // between. The run then stops, and leaves those items unsettled. With none, it never gives up.
+  give_up_after: StreakLength? = 20,
+}
+
+pub type StreakLength = Size where it >= 1
+
+fn Options.looks_general(self, failures_in_a_row: Size) -> Bool {
+  @give_up_after is some(limit) and failures_in_a_row >= limit
 }
 
 // What the batch function did with a batch.
@@ -52,6 +61,7 @@ pub fn run<Item, Output: Owned, Cause: Owned>(
   var calls = 0, stop: Stop<Cause>? = none
 
   while stop is none and ledger.remaining() is some(remaining) {
+    if options.looks_general(ledger.failures_in_a_row()) { break }
     if calls == options.max_calls {
       stop = :out_of_calls
     } else {
@@ -59,6 +69,10 @@ pub fn run<Item, Output: Owned, Cause: Owned>(
       calls += 1
       stop = record(edit ledger, edit planner, batch, apply(items[batch.start..batch.end]))
     }
+  }
+
+  if options.looks_general(ledger.failures_in_a_row()) and ledger.withdraw_blame() is some(cause) {
+    stop = :general_failure(cause)
   }
 
   Report { outcomes: ledger.into_outcomes(), calls, stop: stop else :finished }

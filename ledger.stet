@@ -12,6 +12,8 @@ pub type Ledger<Output: Owned, Cause: Owned> {
   pub readonly outcomes: List<Outcome<Output, Cause>>,
   // No item before this position is open.
   first_open: Size,
+  // The positions of the items that have been blamed since a batch was last accepted.
+  streak: List<Size> = [],
 }
 
 pub fn Ledger.new(item_count: Size) -> Ledger<Output, Cause> {
@@ -28,6 +30,7 @@ pub fn Ledger.accept(edit self, batch: Span, take outputs: List<Output>) {
   require outputs.size == batch.size()
 
   for offset, output in take outputs { @outcomes[batch.start + offset] = :succeeded(output) }
+  @streak.clear()
   @first_open = batch.end
 }
 
@@ -35,12 +38,29 @@ pub fn Ledger.accept(edit self, batch: Span, take outputs: List<Output>) {
 pub fn Ledger.reject(edit self, batch: Span, take cause: Cause) {
   if batch.size() > 1 { return }
   @outcomes[batch.start] = :failed(cause)
+  @streak.push(batch.start)
   @first_open = batch.end
 }
 
 pub fn Ledger.mark_maybe_applied(edit self, batch: Span) {
   for position in batch.start..batch.end { @outcomes[position] = :unsettled(:maybe_applied) }
   @first_open = batch.end
+}
+
+pub fn Ledger.failures_in_a_row(self) -> Size { @streak.size }
+
+// Opens the items of the current streak again, and returns the last one's cause.
+pub fn Ledger.withdraw_blame(edit self) -> Cause? {
+  var last_cause: Cause? = none
+  for position in @streak {
+    :failed(cause) = replace(edit @outcomes[position], :unsettled(:not_applied))
+      else panic("an item in the streak has failed")
+    last_cause = cause
+    @first_open = min(@first_open, position)
+  }
+
+  @streak.clear()
+  last_cause
 }
 
 pub fn Ledger.into_outcomes(take self) -> List<Outcome<Output, Cause>> { take @outcomes }

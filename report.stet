@@ -13,6 +13,8 @@ pub type Effect = not_applied | maybe_applied
 pub type Stop<Cause: Owned> =
   | finished
   | out_of_calls
+  // Too many items in a row failed alone. This holds the last one's cause.
+  | general_failure(Cause)
   // The batch function gave the answer of the same name.
   | unavailable(Cause)
   | unknown(Cause)

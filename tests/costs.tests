@@ -1,9 +1,11 @@
 // How many calls a run takes.
 
+import batches { Options }
 import random
 import ./importer { import_hinting, import_rejecting, plenty }
 
 const count = 10_000
+const patient = Options { ..plenty, give_up_after: none }
 
 // Says which items are bad.
 fn scatter(per_thousand: Int, seed: Int) -> List<Bool> {
@@ -25,12 +27,12 @@ test "scattered failures take a fifth fewer calls than plain halving" {
 }
 
 test "a list that's all bad takes little more than a call for each item" {
-  run = import_rejecting(count, plenty, _ => true)
+  run = import_rejecting(count, patient, _ => true)
   expect run.isolated(_ => true) and run.report.calls <= count + 30
 }
 
 test "batches grow again after a bad stretch" {
-  run = import_rejecting(count, plenty, item => item < 100)
+  run = import_rejecting(count, patient, item => item < 100)
   expect run.isolated(item => item < 100) and run.report.calls <= 100 + 40
 }
 

@@ -59,11 +59,34 @@ fn check_item(item: Int, report: Report<Text, Int>, log: [Call]) {
   }
 }
 
+// The items that were rejected alone are all blamed, unless they end the run in a long streak.
+fn check_last_streak(report: Report<Text, Int>, options: Options, log: [Call]) {
+  var blamed = List<Int>(), streak = List<Int>()
+  for call in log {
+    match call.answer {
+      :accepted(outputs) if outputs.size == call.batch.size =>
+        blamed.append(replace(edit streak, []))
+      :rejected(_) | :rejected_at(_, _) if call.batch.size == 1 => streak.push(call.batch[0])
+      else => {}
+    }
+  }
+
+  is_long = options.give_up_after is some(limit) and streak.size >= limit
+  if not is_long { blamed.append(streak) }
+  expect (report.stop is :general_failure(_)) == is_long
+  expect report.failures().values().flat_map(group => group).sorted() == blamed.sorted()
+}
+
 fn check_random_run(seed: Int) {
   var rng = random.new(seed), log = List<Call>()
   count = rng.below(60)
   percent_rejected = rng.below(101)
-  options = Options { max_calls: rng.below(120), max_batch_size: 1 + rng.below(70) }
+  options = Options {
+    max_calls: rng.below(120),
+    max_batch_size: 1 + rng.below(70),
+    give_up_after: 1 + rng.below(12),
+  }
+
   report = batches.run(positions(count), options, batch => {
     answer = random_answer(edit rng, batch, log.size, percent_rejected)
     log.push(Call { batch: copy batch, answer })
@@ -78,6 +101,8 @@ fn check_random_run(seed: Int) {
 
   expect log.all(call => 1 <= call.batch.size <= (options.max_batch_size else count))
   expect log.filter(may_have_applied).flat_map(call => call.batch).is_sorted()
+
+  check_last_streak(report, options, log)
 
   expect report.outcomes.size == count
   for item in 0..count { check_item(item, report, log) }

@@ -1,0 +1,35 @@
+import batches { Options }
+import ./importer { accept, import_rejecting, import_with, plenty, positions }
+
+test "an outage is noticed in a few calls, and nothing is blamed for it" {
+  run = import_with(100_000, plenty, batch => :rejected("refused {batch[0]}"))
+  expect run.report.stop == :general_failure("refused 19")
+  expect run.report.unsettled().not_applied == positions(100_000)
+
+  // The first search takes 17 halvings, and each later one about half as many as the last.
+  expect run.report.calls <= 20 + 2 * 17
+}
+
+test "an outage partway through keeps what was settled before it" {
+  var calls = 0
+  run = import_with(100, Options { ..plenty, max_batch_size: 2 }, batch => {
+    calls += 1
+    if calls > 4 or batch.has(1) { :rejected("no") } else { accept(batch) }
+  })
+
+  expect run.report.stop == :general_failure("no")
+  expect run.report.results() == [(0, 0), (2, 20), (3, 30)]
+  expect run.report.failures().into_list() == [("no", [1])]
+  expect run.report.unsettled().not_applied == positions(100)[4..]
+}
+
+test "streaks that are one short of the limit are blamed" {
+  run = import_rejecting(100, plenty, item => item % 20 != 0)
+  expect run.isolated(item => item % 20 != 0)
+}
+
+test "a streak that reaches the limit on the last item isn't blamed" {
+  run = import_rejecting(5, Options { ..plenty, give_up_after: 3 }, item => item >= 2)
+  expect run.report.stop == :general_failure("bad")
+  expect run.report.unsettled().not_applied == [2, 3, 4]
+}
