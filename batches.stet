@@ -5,6 +5,7 @@ pub module
 
 import ./ledger { Ledger, Span }
 import ./planner { Planner }
+import ./probing
 import ./report
 import ./sizing
 
@@ -19,6 +20,10 @@ pub type BatchSize = sizing.BatchSize
 pub data Options {
   // The most times that the batch function may be called.
   max_calls: Size,
+  // Whether items have to be applied in input order, as when a later row overwrites an earlier one.
+  // If not, a few items from further on are tried before giving up, so that a stretch of bad items
+  // isn't taken for an outage. There's no default, since either would surprise some callers.
+  keep_order: Bool,
   // The most items in one batch. Without a limit, the first batch is the whole list.
   max_batch_size: BatchSize? = none,
   // Failures look general once this many items in a row have failed alone, with nothing accepted in
@@ -28,8 +33,15 @@ pub data Options {
 
 pub type StreakLength = Size where it >= 1
 
-fn Options.looks_general(self, failures_in_a_row: Size) -> Bool {
-  @give_up_after is some(limit) and failures_in_a_row >= limit
+type Move = carry_on | probe(probing.ProbeNumber) | give_up
+
+fn Options.next_move(self, failures_in_a_row: Size) -> Move {
+  limit = @give_up_after else return :carry_on
+  if failures_in_a_row < limit { return :carry_on }
+  if @keep_order { return :give_up }
+
+  // Each probe that fails makes the streak one longer.
+  :probe(probing.ProbeNumber.of(failures_in_a_row - limit) else return :give_up)
 }
 
 // What the batch function did with a batch.
@@ -51,7 +63,7 @@ pub type Answer<Output: Owned, Cause: Owned> =
 //
 // `apply` can't fail, since the caller would then lose the record of what had been applied. It
 // catches its own failures, and answers with what they mean for the batch.
-pub fn run<Item, Output: Owned, Cause: Owned>(
+pub fn run<Item, Output: Owned, Cause: Owned + Copy>(
   items: [Item],
   options: Options,
   apply: fn([Item]) -> Answer<Output, Cause>,
@@ -60,22 +72,29 @@ pub fn run<Item, Output: Owned, Cause: Owned>(
   var planner = Planner.new(options.max_batch_size else max(items.size, 1))
   var calls = 0, stop: Stop<Cause>? = none
 
-  while stop is none and ledger.remaining() is some(remaining) {
-    if options.looks_general(ledger.failures_in_a_row()) { break }
+  while stop is none and ledger.remaining is some(remaining) {
+    proposal = match options.next_move(ledger.failures_in_a_row()) {
+      :carry_on => planner.propose(remaining)
+      :probe(number) => probing.propose(remaining, number)
+      :give_up => break
+    }
+
     if calls == options.max_calls {
       stop = :out_of_calls
     } else {
-      batch = planner.propose(remaining)
+      batch = ledger.open_batch(proposal)
       calls += 1
       stop = record(edit ledger, edit planner, batch, apply(items[batch.start..batch.end]))
     }
   }
 
-  if options.looks_general(ledger.failures_in_a_row()) and ledger.withdraw_blame() is some(cause) {
+  // A long streak is excused even if something else stopped the run before its probes were done.
+  looks_general = options.next_move(ledger.failures_in_a_row()) is not :carry_on
+  if stop is none and looks_general and ledger.last_cause() is some(cause) {
     stop = :general_failure(cause)
   }
 
-  Report { outcomes: ledger.into_outcomes(), calls, stop: stop else :finished }
+  Report { outcomes: ledger.close(excuse_streak: looks_general), calls, stop: stop else :finished }
 }
 
 // Acts on the answer to a batch, and returns the reason to stop if there is one.

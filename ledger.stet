@@ -10,20 +10,31 @@ pub fn Span.size(self) -> Size { @end - @start }
 // An item is open while it's unsettled and not applied.
 pub type Ledger<Output: Owned, Cause: Owned> {
   pub readonly outcomes: List<Outcome<Output, Cause>>,
-  // No item before this position is open.
-  first_open: Size,
+  // The span from the first open item to the last, or none if no item is open.
+  pub readonly remaining: Span?,
   // The positions of the items that have been blamed since a batch was last accepted.
   streak: List<Size> = [],
 }
 
 pub fn Ledger.new(item_count: Size) -> Ledger<Output, Cause> {
-  Ledger { outcomes: List.filled_by(item_count, _ => :unsettled(:not_applied)), first_open: 0 }
+  Ledger {
+    outcomes: List.filled_by(item_count, _ => :unsettled(:not_applied)),
+    remaining: if item_count > 0 { Span { start: 0, end: item_count } } else { none },
+  }
 }
 
-// Returns the span from the first open item to the last, or none if no item is open.
-pub fn Ledger.remaining(self) -> Span? {
-  if @first_open == @outcomes.size { return none }
-  Span { start: @first_open, end: @outcomes.size }
+fn Ledger.is_open(self, position: Size) -> Bool { @outcomes[position] is :unsettled(:not_applied) }
+
+// Returns a batch of open items that's no larger than the proposal, and as near to it as possible.
+// The proposal has to start within what remains.
+pub fn Ledger.open_batch(self, proposal: Span) -> Span {
+  var start = proposal.start
+  while not @is_open(start) { start += 1 }
+
+  limit = min(start + proposal.size(), @outcomes.size)
+  var end = start + 1
+  while end < limit and @is_open(end) { end += 1 }
+  Span { start, end }
 }
 
 pub fn Ledger.accept(edit self, batch: Span, take outputs: List<Output>) {
@@ -31,7 +42,7 @@ pub fn Ledger.accept(edit self, batch: Span, take outputs: List<Output>) {
 
   for offset, output in take outputs { @outcomes[batch.start + offset] = :succeeded(output) }
   @streak.clear()
-  @first_open = batch.end
+  @trim_remaining()
 }
 
 // Blames the batch's item if it was alone. Otherwise they all stay open.
@@ -39,28 +50,36 @@ pub fn Ledger.reject(edit self, batch: Span, take cause: Cause) {
   if batch.size() > 1 { return }
   @outcomes[batch.start] = :failed(cause)
   @streak.push(batch.start)
-  @first_open = batch.end
+  @trim_remaining()
 }
 
 pub fn Ledger.mark_maybe_applied(edit self, batch: Span) {
   for position in batch.start..batch.end { @outcomes[position] = :unsettled(:maybe_applied) }
-  @first_open = batch.end
+  @trim_remaining()
+}
+
+fn Ledger.trim_remaining(edit self) {
+  remaining = @remaining else return
+  var start = remaining.start, end = remaining.end
+  while start < end and not @is_open(start) { start += 1 }
+  while start < end and not @is_open(end - 1) { end -= 1 }
+  @remaining = if start < end { Span { start, end } } else { none }
 }
 
 pub fn Ledger.failures_in_a_row(self) -> Size { @streak.size }
 
-// Opens the items of the current streak again, and returns the last one's cause.
-pub fn Ledger.withdraw_blame(edit self) -> Cause? {
-  var last_cause: Cause? = none
-  for position in @streak {
-    :failed(cause) = replace(edit @outcomes[position], :unsettled(:not_applied))
-      else panic("an item in the streak has failed")
-    last_cause = cause
-    @first_open = min(@first_open, position)
-  }
-
-  @streak.clear()
-  last_cause
+// Returns the cause of the current streak's last failure, or none if there's no streak.
+pub fn Ledger.last_cause<Output: Owned, Cause: Owned + Copy>(self) -> Cause? {
+  :failed(cause) = @outcomes[try @streak.last()] else panic("an item in the streak has failed")
+  cause
 }
 
-pub fn Ledger.into_outcomes(take self) -> List<Outcome<Output, Cause>> { take @outcomes }
+// Returns the final outcomes. If the current streak is excused, its items are unsettled again.
+pub fn Ledger.close(take self, excuse_streak: Bool) -> List<Outcome<Output, Cause>> {
+  var outcomes = take @outcomes
+  if excuse_streak {
+    for position in @streak { outcomes[position] = :unsettled(:not_applied) }
+  }
+
+  outcomes
+}

@@ -2,7 +2,7 @@
 
 import batches { Answer, Options, Report }
 
-pub const plenty = Options { max_calls: 1_000_000 }
+pub const plenty = Options { max_calls: 1_000_000, keep_order: true }
 
 pub data Import { report: Report<Int, Text>, submitted: List<List<Int>> }
 

@@ -73,7 +73,11 @@ fn check_last_streak(report: Report<Text, Int>, options: Options, log: [Call]) {
 
   is_long = options.give_up_after is some(limit) and streak.size >= limit
   if not is_long { blamed.append(streak) }
-  expect (report.stop is :general_failure(_)) == is_long
+  if report.stop is :general_failure(_) { expect is_long }
+
+  // Only while it's probing can a run with a long streak stop for another reason.
+  if is_long and options.keep_order { expect report.stop is :general_failure(_) }
+  if is_long { expect report.stop is not :finished }
   expect report.failures().values().flat_map(group => group).sorted() == blamed.sorted()
 }
 
@@ -83,6 +87,7 @@ fn check_random_run(seed: Int) {
   percent_rejected = rng.below(101)
   options = Options {
     max_calls: rng.below(120),
+    keep_order: rng.below(2) == 0,
     max_batch_size: 1 + rng.below(70),
     give_up_after: 1 + rng.below(12),
   }
@@ -100,7 +105,9 @@ fn check_random_run(seed: Int) {
   }
 
   expect log.all(call => 1 <= call.batch.size <= (options.max_batch_size else count))
-  expect log.filter(may_have_applied).flat_map(call => call.batch).is_sorted()
+  if options.keep_order {
+    expect log.filter(may_have_applied).flat_map(call => call.batch).is_sorted()
+  }
 
   check_last_streak(report, options, log)
 

@@ -2,13 +2,13 @@ import batches { Options, ResultCount }
 import ./importer { accept, import_rejecting, import_with, plenty }
 
 test "an empty list takes no calls" {
-  run = import_with(0, Options { max_calls: each(0, 5) }, accept)
+  run = import_with(0, Options { ..plenty, max_calls: each(0, 5) }, accept)
   expect run.submitted.is_empty() and run.report.outcomes.is_empty()
   expect run.report.stop is :finished
 }
 
 test "a list with no bad items takes one call" {
-  run = import_with(3, Options { max_calls: 1 }, accept)
+  run = import_with(3, Options { ..plenty, max_calls: 1 }, accept)
   expect run.report.outcomes == [:succeeded(0), :succeeded(10), :succeeded(20)]
   expect run.report.calls == 1 and run.report.stop is :finished
 }
@@ -26,7 +26,7 @@ test "a half that must hold the culprit is split without being tried" {
 
 test "one bad item in a thousand is isolated within 20 calls, wherever it is" {
   for bad in 0..1000 {
-    run = import_rejecting(1000, Options { max_calls: 20 }, item => item == bad)
+    run = import_rejecting(1000, Options { ..plenty, max_calls: 20 }, item => item == bad)
     expect run.isolated(item => item == bad)
   }
 }
@@ -49,13 +49,13 @@ test "nothing is blamed when batches are only rejected for their size" {
 }
 
 test "a budget of nothing leaves everything unsettled" {
-  run = import_with(2, Options { max_calls: 0 }, accept)
+  run = import_with(2, Options { ..plenty, max_calls: 0 }, accept)
   expect run.submitted.is_empty() and run.report.stop is :out_of_calls
   expect run.report.outcomes == [:unsettled(:not_applied), :unsettled(:not_applied)]
 }
 
 test "the last suspect isn't blamed if the budget ends before it's tried alone" {
-  run = import_rejecting(2, Options { max_calls: 2 }, item => item == 1)
+  run = import_rejecting(2, Options { ..plenty, max_calls: 2 }, item => item == 1)
   expect run.report.outcomes == [:succeeded(0), :unsettled(:not_applied)]
   expect run.report.calls == 2 and run.report.stop is :out_of_calls
 }
