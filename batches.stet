@@ -68,11 +68,19 @@ pub fn run<Item, Output: Owned, Cause: Owned + Copy>(
   options: Options,
   apply: fn([Item]) -> Answer<Output, Cause>,
 ) -> Report<Output, Cause> {
+  // The budget is never exceeded, and a run only says that it's out of calls when it is.
+  claim submit.calls.size <= options.max_calls
+  claim result.calls == submit.calls.size
+  claim if result.stop is :out_of_calls { result.calls == options.max_calls }
+
   var ledger = Ledger<Output, Cause>.new(items.size)
   var planner = Planner.new(options.max_batch_size else max(items.size, 1))
   var calls = 0, stop: Stop<Cause>? = none
 
   while stop is none and ledger.remaining is some(remaining) {
+    invariant calls == submit.calls.size and calls <= options.max_calls
+    invariant if stop is some(:out_of_calls) { calls == options.max_calls }
+
     proposal = match options.next_move(ledger.failures_in_a_row()) {
       :carry_on => planner.propose(remaining)
       :probe(number) => probing.propose(remaining, number)
@@ -84,7 +92,7 @@ pub fn run<Item, Output: Owned, Cause: Owned + Copy>(
     } else {
       batch = ledger.open_batch(proposal)
       calls += 1
-      stop = record(edit ledger, edit planner, batch, apply(items[batch.start..batch.end]))
+      stop = record(edit ledger, edit planner, batch, submit(items, batch, apply))
     }
   }
 
@@ -95,6 +103,15 @@ pub fn run<Item, Output: Owned, Cause: Owned + Copy>(
   }
 
   Report { outcomes: ledger.close(excuse_streak: looks_general), calls, stop: stop else :finished }
+}
+
+// This is the only call of `apply`. The claims of `run` are about the calls of this function.
+fn submit<Item, Output: Owned, Cause: Owned>(
+  items: [Item],
+  batch: Span,
+  apply: fn([Item]) -> Answer<Output, Cause>,
+) -> Answer<Output, Cause> {
+  apply(items[batch.start..batch.end])
 }
 
 // Acts on the answer to a batch, and returns the reason to stop if there is one.
