@@ -73,6 +73,13 @@ pub fn run<Item, Output: Owned, Cause: Owned + Copy>(
   claim result.calls == submit.calls.size
   claim if result.stop is :out_of_calls { result.calls == options.max_calls }
 
+  // An item that was applied, or may have been, is never submitted again.
+  claim before submit(_, batch) {
+    every submit<Item, Output, Cause>(_, earlier) returned answer {
+      if may_have_applied(answer) { earlier.end <= batch.start or batch.end <= earlier.start }
+    }
+  }
+
   var ledger = Ledger<Output, Cause>.new(items.size)
   var planner = Planner.new(options.max_batch_size else max(items.size, 1))
   var calls = 0, stop: Stop<Cause>? = none
@@ -80,6 +87,15 @@ pub fn run<Item, Output: Owned, Cause: Owned + Copy>(
   while stop is none and ledger.remaining is some(remaining) {
     invariant calls == submit.calls.size and calls <= options.max_calls
     invariant if stop is some(:out_of_calls) { calls == options.max_calls }
+    invariant ledger.outcomes.size == items.size
+    invariant every submit<Item, Output, Cause>(_, earlier) returned answer {
+      earlier.end <= items.size
+        and if may_have_applied(answer) {
+          every position in earlier.start..earlier.end {
+            ledger.outcomes[position] is :succeeded(_) | :unsettled(:maybe_applied)
+          }
+        }
+    }
 
     proposal = match options.next_move(ledger.failures_in_a_row()) {
       :carry_on => planner.propose(remaining)
@@ -121,6 +137,8 @@ fn record<Output: Owned, Cause: Owned>(
   batch: Span,
   take answer: Answer<Output, Cause>,
 ) -> Stop<Cause>? {
+  proved require ledger.is_all_open(batch)
+
   match take answer {
     :accepted(outputs) => {
       if outputs.size != batch.size() {
@@ -148,4 +166,8 @@ fn record<Output: Owned, Cause: Owned>(
   }
 
   none
+}
+
+spec fn may_have_applied<Output: Owned, Cause: Owned>(answer: Answer<Output, Cause>) -> Bool {
+  answer is :accepted(_) | :unknown(_)
 }

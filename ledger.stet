@@ -7,7 +7,8 @@ pub data Span { start: Size, end: Size } where start < end
 
 pub fn Span.size(self) -> Size { @end - @start }
 
-// An item is open while it's unsettled and not applied.
+pub spec fn Span.has(self, position: Int) -> Bool { @start <= position < @end }
+
 pub type Ledger<Output: Owned, Cause: Owned> {
   pub readonly outcomes: List<Outcome<Output, Cause>>,
   // The span from the first open item to the last, or none if no item is open.
@@ -15,55 +16,118 @@ pub type Ledger<Output: Owned, Cause: Owned> {
   // The positions of the items that have been blamed since a batch was last accepted.
   streak: List<Size> = [],
 }
+  claim if @remaining is some(span) {
+    span.end <= @outcomes.size
+      and is_open(@outcomes[span.start])
+      and is_open(@outcomes[span.end - 1])
+  }
+  claim every position, outcome in @outcomes {
+    if is_open(outcome) { @remaining is some(span) and span.has(position) }
+  }
+  claim every position in @streak {
+    position < @outcomes.size and @outcomes[position] is :failed(_)
+  }
+
+// Only an open item may be submitted.
+pub fn is_open<Output: Owned, Cause: Owned>(outcome: Outcome<Output, Cause>) -> Bool {
+  outcome is :unsettled(:not_applied)
+}
+
+pub spec fn Ledger.is_all_open(self, batch: Span) -> Bool {
+  batch.end <= @outcomes.size
+    and every position in batch.start..batch.end { is_open(@outcomes[position]) }
+}
 
 pub fn Ledger.new(item_count: Size) -> Ledger<Output, Cause> {
+  claim result.outcomes.size == item_count and every outcome in result.outcomes { is_open(outcome) }
+
   Ledger {
     outcomes: List.filled_by(item_count, _ => :unsettled(:not_applied)),
     remaining: if item_count > 0 { Span { start: 0, end: item_count } } else { none },
   }
 }
 
-fn Ledger.is_open(self, position: Size) -> Bool { @outcomes[position] is :unsettled(:not_applied) }
-
 // Returns a batch of open items that's no larger than the proposal, and as near to it as possible.
-// The proposal has to start within what remains.
 pub fn Ledger.open_batch(self, proposal: Span) -> Span {
+  proved require @remaining is some(span) and span.has(proposal.start)
+  claim @is_all_open(result) and result.size() <= proposal.size()
+  claim if is_open(@outcomes[proposal.start]) { result.start == proposal.start }
+
   var start = proposal.start
-  while not @is_open(start) { start += 1 }
+  while not is_open(@outcomes[start]) {
+    invariant @remaining is some(span) and span.has(start)
+
+    start += 1
+  }
 
   limit = min(start + proposal.size(), @outcomes.size)
   var end = start + 1
-  while end < limit and @is_open(end) { end += 1 }
+  while end < limit and is_open(@outcomes[end]) { end += 1 }
   Span { start, end }
 }
 
 pub fn Ledger.accept(edit self, batch: Span, take outputs: List<Output>) {
-  require outputs.size == batch.size()
+  proved require @is_all_open(batch) and outputs.size == batch.size()
+  claim @outcomes.size == old @outcomes.size
+  claim every position, outcome in @outcomes {
+    if batch.has(position) {
+      outcome is :succeeded(output) and identical(output, (old outputs)[position - batch.start])
+    } else {
+      identical(outcome, (old @outcomes)[position])
+    }
+  }
 
   for offset, output in take outputs { @outcomes[batch.start + offset] = :succeeded(output) }
   @streak.clear()
-  @trim_remaining()
+  @remaining = trimmed(@remaining, @outcomes)
 }
 
 // Blames the batch's item if it was alone. Otherwise they all stay open.
 pub fn Ledger.reject(edit self, batch: Span, take cause: Cause) {
+  proved require @is_all_open(batch)
+
   if batch.size() > 1 { return }
   @outcomes[batch.start] = :failed(cause)
   @streak.push(batch.start)
-  @trim_remaining()
+  @remaining = trimmed(@remaining, @outcomes)
 }
 
 pub fn Ledger.mark_maybe_applied(edit self, batch: Span) {
+  proved require @is_all_open(batch)
+  claim @outcomes.size == old @outcomes.size
+  claim every position, outcome in @outcomes {
+    if batch.has(position) {
+      outcome is :unsettled(:maybe_applied)
+    } else {
+      identical(outcome, (old @outcomes)[position])
+    }
+  }
+
   for position in batch.start..batch.end { @outcomes[position] = :unsettled(:maybe_applied) }
-  @trim_remaining()
+  @remaining = trimmed(@remaining, @outcomes)
 }
 
-fn Ledger.trim_remaining(edit self) {
-  remaining = @remaining else return
-  var start = remaining.start, end = remaining.end
-  while start < end and not @is_open(start) { start += 1 }
-  while start < end and not @is_open(end - 1) { end -= 1 }
-  @remaining = if start < end { Span { start, end } } else { none }
+// Drops the items that aren't open from both ends of a span.
+fn trimmed<Output: Owned, Cause: Owned>(
+  remaining: Span?,
+  outcomes: [Outcome<Output, Cause>],
+) -> Span? {
+  proved require if remaining is some(span) { span.end <= outcomes.size }
+  claim if result is some(span) {
+    span.end <= outcomes.size and is_open(outcomes[span.start]) and is_open(outcomes[span.end - 1])
+  }
+
+  claim every position, outcome in outcomes {
+    if is_open(outcome) and remaining is some(before) and before.has(position) {
+      result is some(span) and span.has(position)
+    }
+  }
+
+  span = try remaining
+  var start = span.start, end = span.end
+  while start < end and not is_open(outcomes[start]) { start += 1 }
+  while start < end and not is_open(outcomes[end - 1]) { end -= 1 }
+  if start < end { Span { start, end } } else { none }
 }
 
 pub fn Ledger.failures_in_a_row(self) -> Size { @streak.size }
@@ -76,6 +140,12 @@ pub fn Ledger.last_cause<Output: Owned, Cause: Owned + Copy>(self) -> Cause? {
 
 // Returns the final outcomes. If the current streak is excused, its items are unsettled again.
 pub fn Ledger.close(take self, excuse_streak: Bool) -> List<Outcome<Output, Cause>> {
+  claim result.size == old @outcomes.size
+  claim every position, before in old @outcomes {
+    identical(result[position], before)
+      or (excuse_streak and before is :failed(_) and is_open(result[position]))
+  }
+
   var outcomes = take @outcomes
   if excuse_streak {
     for position in @streak { outcomes[position] = :unsettled(:not_applied) }
