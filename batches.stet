@@ -80,6 +80,17 @@ pub fn run<Item, Output: Owned, Cause: Owned + Copy>(
     }
   }
 
+  // Each item has one outcome, which the calls bear out, and no accepted item is left out.
+  claim result.outcomes.size == items.size
+  claim every position, outcome in result.outcomes {
+    is_borne_out<Item, Output, Cause>(position, outcome)
+  }
+
+  claim has_every_acceptance<Item, Output, Cause>(result.outcomes)
+  claim if result.stop is :finished {
+    every outcome in result.outcomes { outcome is not :unsettled(_) }
+  }
+
   var ledger = Ledger<Output, Cause>.new(items.size)
   var planner = Planner.new(options.max_batch_size else max(items.size, 1))
   var calls = 0, stop: Stop<Cause>? = none
@@ -88,6 +99,16 @@ pub fn run<Item, Output: Owned, Cause: Owned + Copy>(
     invariant calls == submit.calls.size and calls <= options.max_calls
     invariant if stop is some(:out_of_calls) { calls == options.max_calls }
     invariant ledger.outcomes.size == items.size
+    invariant stop is not some(:finished)
+    invariant if stop is none {
+      every outcome in ledger.outcomes { outcome is not :unsettled(:maybe_applied) }
+    }
+
+    invariant every position, outcome in ledger.outcomes {
+      is_borne_out<Item, Output, Cause>(position, outcome)
+    }
+
+    invariant has_every_acceptance<Item, Output, Cause>(ledger.outcomes)
     invariant every submit<Item, Output, Cause>(_, earlier) returned answer {
       earlier.end <= items.size
         and if may_have_applied(answer) {
@@ -170,4 +191,45 @@ fn record<Output: Owned, Cause: Owned>(
 
 spec fn may_have_applied<Output: Owned, Cause: Owned>(answer: Answer<Output, Cause>) -> Bool {
   answer is :accepted(_) | :unknown(_)
+}
+
+// Whether the calls so far justify an item's outcome.
+spec fn is_borne_out<Item, Output: Owned, Cause: Owned>(
+  position: Int,
+  outcome: Outcome<Output, Cause>,
+) -> Bool {
+  match outcome {
+    // A batch with the item was accepted, and this is the result in the item's place.
+    :succeeded(output) => any submit<Item, Output, Cause>(_, batch) returned answer {
+      batch.has(position)
+        and answer is :accepted(outputs)
+        and outputs.size == batch.end - batch.start
+        and identical(outputs[position - batch.start], output)
+    }
+    // The item was rejected alone, for this cause.
+    :failed(cause) => any submit<Item, Output, Cause>(_, batch) returned answer {
+      batch.start == position
+        and batch.end == position + 1
+        and answer is :rejected(given) | :rejected_at(_, given)
+        and identical(given, cause)
+    }
+    :unsettled(:maybe_applied) => any submit<Item, Output, Cause>(_, batch) returned answer {
+      batch.has(position) and may_have_applied(answer)
+    }
+    :unsettled(:not_applied) => every submit<Item, Output, Cause>(_, batch) returned answer {
+      not (batch.has(position) and may_have_applied(answer))
+    }
+  }
+}
+
+// Whether each item has succeeded that was in a batch that was accepted with a result for each.
+spec fn has_every_acceptance<Item, Output: Owned, Cause: Owned>(
+  outcomes: [Outcome<Output, Cause>],
+) -> Bool {
+  every submit<Item, Output, Cause>(_, batch) returned answer {
+    if answer is :accepted(outputs) and outputs.size == batch.end - batch.start {
+      batch.end <= outcomes.size
+        and every position in batch.start..batch.end { outcomes[position] is :succeeded(_) }
+    }
+  }
 }
