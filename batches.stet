@@ -91,14 +91,38 @@ pub fn run<Item, Output: Owned, Cause: Owned + Copy>(
     every outcome in result.outcomes { outcome is not :unsettled(_) }
   }
 
+  // No batch is too large. If the order is kept, none comes before one that was applied.
+  claim before submit(_, batch) {
+    if options.max_batch_size is some(limit) { batch.size() <= limit }
+  }
+
+  claim before submit(_, batch) {
+    every submit<Item, Output, Cause>(_, earlier) returned answer {
+      if options.keep_order and may_have_applied(answer) { earlier.end <= batch.start }
+    }
+  }
+
+  claim terminates
+
   var ledger = Ledger<Output, Cause>.new(items.size)
   var planner = Planner.new(options.max_batch_size else max(items.size, 1))
   var calls = 0, stop: Stop<Cause>? = none
 
   while stop is none and ledger.remaining is some(remaining) {
+    decreases options.max_calls - calls + if stop is none { 1 } else { 0 }
     invariant calls == submit.calls.size and calls <= options.max_calls
     invariant if stop is some(:out_of_calls) { calls == options.max_calls }
     invariant ledger.outcomes.size == items.size
+    invariant if options.max_batch_size is some(limit) and ledger.remaining is some(span) {
+      planner.keeps_to(limit, span.start)
+    }
+
+    invariant every submit<Item, Output, Cause>(_, earlier) returned answer {
+      if options.keep_order and may_have_applied(answer) {
+        ledger.remaining is none or ledger.remaining is some(span) and earlier.end <= span.start
+      }
+    }
+
     invariant stop is not some(:finished)
     invariant if stop is none {
       every outcome in ledger.outcomes { outcome is not :unsettled(:maybe_applied) }

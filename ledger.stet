@@ -117,6 +117,7 @@ fn trimmed<Output: Owned, Cause: Owned>(
     span.end <= outcomes.size and is_open(outcomes[span.start]) and is_open(outcomes[span.end - 1])
   }
 
+  claim if result is some(span) { remaining is some(before) and before.start <= span.start }
   claim every position, outcome in outcomes {
     if is_open(outcome) and remaining is some(before) and before.has(position) {
       result is some(span) and span.has(position)

@@ -10,7 +10,7 @@ type Search {
   end: Size,
   // The position that the batch function hinted at, if that item is still open.
   suspect: Size?,
-}
+} where if suspect is some(position) { position < end }
 
 pub type Planner {
   sizer: Sizer,
@@ -78,4 +78,9 @@ pub fn Planner.note_rejected(edit self, batch: Span, hint: Int?) {
 fn Planner.end_search(edit self) {
   @search = none
   @sizer.note_failure()
+}
+
+// Whether a batch that's proposed from `start` or later has at most `limit` items.
+pub spec fn Planner.keeps_to(self, limit: Int, start: Int) -> Bool {
+  @sizer.max_size <= limit and if @search is some(search) { search.end - start <= limit }
 }

@@ -5,7 +5,7 @@
 pub type BatchSize = Size where it >= 1
 
 pub type Sizer {
-  max_size: BatchSize,
+  pub readonly max_size: BatchSize,
   // A moving geometric mean of the gaps between failures. For failures that come at random, that's
   // about 0.56 of their plain mean. It also falls from a million to 1 in five failures, so a list
   // that's all bad wastes few large batches.
