@@ -36,8 +36,19 @@ pub data Unsettled { not_applied: List<Int>, maybe_applied: List<Int> }
 
 // Returns the position and the result of each item that succeeded, in input order.
 pub fn Report.results<Output: Owned + Copy, Cause: Owned>(self) -> List<(Int, Output)> {
+  claim every entry in result {
+    0 <= entry.0 < @outcomes.size
+      and @outcomes[entry.0] is :succeeded(output)
+      and identical(output, entry.1)
+  }
+
+  claim result.size == @outcomes.count(outcome => outcome is :succeeded(_))
+  claim every i in 1..result.size { result[i - 1].0 < result[i].0 }
+
   var results = List<(Int, Output)>()
   for position, outcome in @outcomes {
+    invariant every entry in results { entry.0 < position }
+
     if outcome is :succeeded(output) { results.push((position, output)) }
   }
 
@@ -47,6 +58,16 @@ pub fn Report.results<Output: Owned + Copy, Cause: Owned>(self) -> List<(Int, Ou
 // Returns the positions of the failed items for each cause. The positions are in input order, and
 // the causes are in the order of their first items.
 pub fn Report.failures<Output: Owned, Cause: Owned + Copy + Key>(self) -> Map<Cause, List<Int>> {
+  claim every position, outcome in @outcomes {
+    if outcome is :failed(cause) { result.get(cause) is some(group) and group.has(position) }
+  }
+
+  claim every cause, group in result {
+    every position in group {
+      0 <= position < @outcomes.size and @outcomes[position] is :failed(given) and given == cause
+    }
+  }
+
   var groups = Map<Cause, List<Int>>()
   for position, outcome in @outcomes {
     if outcome is :failed(cause) { groups.get_or_insert(cause, []).push(position) }
@@ -56,6 +77,11 @@ pub fn Report.failures<Output: Owned, Cause: Owned + Copy + Key>(self) -> Map<Ca
 }
 
 pub fn Report.unsettled(self) -> Unsettled {
+  claim result.not_applied == range_list(0, @outcomes.size)
+    .filter(position => @outcomes[position] is :unsettled(:not_applied))
+  claim result.maybe_applied == range_list(0, @outcomes.size)
+    .filter(position => @outcomes[position] is :unsettled(:maybe_applied))
+
   var not_applied = List<Int>(), maybe_applied = List<Int>()
   for position, outcome in @outcomes {
     match outcome {
