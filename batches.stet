@@ -33,6 +33,12 @@ pub data Options {
 
 pub type StreakLength = Size where it >= 1
 
+// Later sizes are worked out from this one, so it mustn't be larger than the list.
+fn Options.first_batch_size(self, item_count: Size) -> BatchSize {
+  whole_list = max(item_count, 1)
+  min(whole_list, @max_batch_size else whole_list)
+}
+
 type Move = carry_on | probe(probing.ProbeNumber) | give_up
 
 fn Options.next_move(self, failures_in_a_row: Size) -> Move {
@@ -105,7 +111,7 @@ pub fn run<Item, Output: Owned, Cause: Owned + Copy>(
   claim terminates
 
   var ledger = Ledger<Output, Cause>.new(items.size)
-  var planner = Planner.new(options.max_batch_size else max(items.size, 1))
+  var planner = Planner.new(options.first_batch_size(items.size))
   var calls = 0, stop: Stop<Cause>? = none
 
   while stop is none and ledger.remaining is some(remaining) {

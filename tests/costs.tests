@@ -73,3 +73,9 @@ test "poor hints cost at most two more calls for each bad item" {
   expect run.isolated(item => bad[item])
   expect run.report.calls <= unhinted.report.calls + 2 * bad.count(is_bad => is_bad)
 }
+
+test "a limit that's larger than the list changes nothing" {
+  generous = Options { ..plenty, max_batch_size: 1_000_000_000 }
+  expect import_rejecting(100, generous, item => item % 7 == 0)
+    == import_rejecting(100, plenty, item => item % 7 == 0)
+}
