@@ -1,0 +1,36 @@
+// Runs lists of five million items through the built package, in the shapes that cost it the most.
+import batches { Answer, Options }
+
+const count = 5_000_000
+
+data WrongReport { shape: Text }
+
+fn answer(batch: [Int], is_bad: fn(Int) -> Bool) -> Answer<Int, Int> {
+  if batch.first_where(is_bad) is some(item) { return :rejected(item % 3) }
+  :accepted(copy batch)
+}
+
+fn check(shape: Str, options: Options, is_bad: fn(Int) -> Bool) {
+  items = List.filled_by(count, item => item)
+  started = Clock.monotonic()
+  report = batches.run(items, options, batch => answer(batch, is_bad))
+  Console.print("{shape}: {report.calls} calls in {Clock.monotonic() - started}")
+
+  is_right = report.stop is :finished
+    and items.all(
+      item => report.outcomes[item]
+        == if is_bad(item) { :failed(item % 3) } else { :succeeded(item) }
+    )
+    and report.results().size + report.failures().values().sum(group => group.size) == count
+  if not is_right { fail WrongReport { shape } }
+}
+
+fn main() {
+  options = Options { max_calls: 2 * count, keep_order: false }
+  check("none bad", options, _ => false)
+  check("one in a thousand", options, item => item % 1000 == 999)
+  check("every other one", options, item => item % 2 == 0)
+  check("the first half", options, item => item < count / 2)
+  check("both ends", options, item => item < count / 5 or item >= count - 1000)
+  check("all bad", Options { ..options, give_up_after: none }, _ => true)
+}
