@@ -1,13 +1,13 @@
 // Chooses the size of a fresh batch from the failure rate seen so far. A batch that's about as
 // likely to be accepted as rejected tells the most, and that's a little over half the mean gap
-// between failures.
+// between failures. A gap is counted in good items.
 
 pub type BatchSize = Size where it >= 1
 
 pub type Sizer {
   pub readonly max_size: BatchSize,
   // A moving geometric mean of the gaps between failures. For failures that come at random, that's
-  // about 0.56 of their plain mean. It also falls from a million to 1 in five failures, so a list
+  // about 0.56 of their plain mean. It also falls from a million to 1 in four failures, so a list
   // that's all bad wastes few large batches.
   typical_gap: BatchSize,
   accepted_since_failure: Size = 0,
@@ -22,8 +22,9 @@ pub fn Sizer.size(self) -> BatchSize { min(max(@typical_gap, @accepted_since_fai
 pub fn Sizer.note_accepted(edit self, count: Size) { @accepted_since_failure += count }
 
 pub fn Sizer.note_failure(edit self) {
-  // A gap includes the failure that ends it. The product can be too large for an Int.
-  mean = (F64(@typical_gap) * F64(@accepted_since_failure + 1)).sqrt()
-  @typical_gap = mean.to_int_clamped(1, @max_size)
+  // Each gap counts as one longer here, or an empty one would erase all that was seen before. The
+  // product can be too large for an Int.
+  mean = (F64(@typical_gap + 1) * F64(@accepted_since_failure + 1)).sqrt()
+  @typical_gap = (mean - 1.0).to_int_clamped(1, @max_size)
   @accepted_since_failure = 0
 }

@@ -5,7 +5,7 @@ test "the size falls to 1 as failures follow each other" {
     sizes.push(sizer.size())
   }
 
-  expect sizes == [1000, 31, 5, 2, 1, 1]
+  expect sizes == [999, 30, 4, 1, 1, 1]
 }
 
 test "the size doubles while batches are accepted, up to the limit" {
@@ -16,7 +16,7 @@ test "the size doubles while batches are accepted, up to the limit" {
     sizer.note_accepted(sizer.size())
   }
 
-  expect sizes == [10, 10, 20, 40, 80, 100, 100]
+  expect sizes == [9, 9, 18, 36, 72, 100, 100]
 }
 
 test "the size settles near a steady gap" {
@@ -26,5 +26,5 @@ test "the size settles near a steady gap" {
     sizer.note_failure()
   }
 
-  expect sizer.size() == 50
+  expect sizer.size() == 49
 }

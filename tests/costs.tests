@@ -31,6 +31,12 @@ test "a list that's all bad takes little more than a call for each item" {
   expect run.isolated(_ => true) and run.report.calls <= count + 30
 }
 
+test "failures at a steady pace take little more than a call for each item, at worst" {
+  period = each(2..12)
+  run = import_rejecting(count, plenty, item => item % period == 0)
+  expect run.isolated(item => item % period == 0) and run.report.calls <= count + 30
+}
+
 test "batches grow again after a bad stretch" {
   run = import_rejecting(count, patient, item => item < 100)
   expect run.isolated(item => item < 100) and run.report.calls <= 100 + 40

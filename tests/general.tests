@@ -18,9 +18,9 @@ test "an outage partway through keeps what was settled before it" {
   })
 
   expect run.report.stop == :general_failure("no")
-  expect run.report.results() == [(0, 0), (2, 20), (3, 30)]
+  expect run.report.results() == [(0, 0), (2, 20)]
   expect run.report.failures().into_list() == [("no", [1])]
-  expect run.report.unsettled().not_applied == positions(100)[4..]
+  expect run.report.unsettled().not_applied == positions(100)[3..]
 }
 
 test "streaks that are one short of the limit are blamed" {
