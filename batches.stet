@@ -117,35 +117,35 @@ pub fn run<Item, Output: Owned, Cause: Owned + Copy>(
   while stop is none and ledger.remaining is some(remaining) {
     decreases options.max_calls - calls + if stop is none { 1 } else { 0 }
     invariant calls == submit.calls.size and calls <= options.max_calls
-    invariant if stop is some(:out_of_calls) { calls == options.max_calls }
-    invariant ledger.outcomes.size == items.size
-    invariant if options.max_batch_size is some(limit) and ledger.remaining is some(span) {
-      planner.keeps_to(limit, span.start)
+
+    // The reason to stop is true, and no item is in doubt until there is one.
+    invariant match stop {
+      none => every outcome in ledger.outcomes { outcome is not :unsettled(:maybe_applied) }
+      some(:out_of_calls) => calls == options.max_calls
+      some(reason) => reason is not :finished
     }
 
+    // The ledger agrees with the calls so far.
+    invariant ledger.outcomes.size == items.size
+      and has_every_acceptance<Item, Output, Cause>(ledger.outcomes)
+      and every position, outcome in ledger.outcomes {
+        is_borne_out<Item, Output, Cause>(position, outcome)
+      }
+
+    // What may have been applied is never open again, and if the order is kept, it's before what
+    // is.
     invariant every submit<Item, Output, Cause>(_, earlier) returned answer {
-      if options.keep_order and may_have_applied(answer) {
-        ledger.remaining is none or ledger.remaining is some(span) and earlier.end <= span.start
+      if may_have_applied(answer) {
+        earlier.end <= items.size
+          and (every position in earlier.start..earlier.end {
+            ledger.outcomes[position] is :succeeded(_) | :unsettled(:maybe_applied)
+          })
+          and if options.keep_order and ledger.remaining is some(span) { earlier.end <= span.start }
       }
     }
 
-    invariant stop is not some(:finished)
-    invariant if stop is none {
-      every outcome in ledger.outcomes { outcome is not :unsettled(:maybe_applied) }
-    }
-
-    invariant every position, outcome in ledger.outcomes {
-      is_borne_out<Item, Output, Cause>(position, outcome)
-    }
-
-    invariant has_every_acceptance<Item, Output, Cause>(ledger.outcomes)
-    invariant every submit<Item, Output, Cause>(_, earlier) returned answer {
-      earlier.end <= items.size
-        and if may_have_applied(answer) {
-          every position in earlier.start..earlier.end {
-            ledger.outcomes[position] is :succeeded(_) | :unsettled(:maybe_applied)
-          }
-        }
+    invariant if options.max_batch_size is some(limit) and ledger.remaining is some(span) {
+      planner.keeps_to(limit, span.start)
     }
 
     proposal = match options.next_move(ledger.failures_in_a_row()) {

@@ -54,11 +54,7 @@ pub fn Ledger.open_batch(self, proposal: Span) -> Span {
   claim if is_open(@outcomes[proposal.start]) { result.start == proposal.start }
 
   var start = proposal.start
-  while not is_open(@outcomes[start]) {
-    invariant @remaining is some(span) and span.has(start)
-
-    start += 1
-  }
+  while not is_open(@outcomes[start]) { start += 1 }
 
   limit = min(start + proposal.size(), @outcomes.size)
   var end = start + 1

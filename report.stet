@@ -47,8 +47,6 @@ pub fn Report.results<Output: Owned + Copy, Cause: Owned>(self) -> List<(Int, Ou
 
   var results = List<(Int, Output)>()
   for position, outcome in @outcomes {
-    invariant every entry in results { entry.0 < position }
-
     if outcome is :succeeded(output) { results.push((position, output)) }
   }
 
