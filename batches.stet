@@ -3,18 +3,13 @@
 
 pub module
 
+part report
+
 import ./ledger { Ledger, Span }
 import ./planner { Planner }
 import ./probing
-import ./report
 import ./sizing
 
-pub type Report<Output: Owned, Cause: Owned> = report.Report<Output, Cause>
-pub type Outcome<Output: Owned, Cause: Owned> = report.Outcome<Output, Cause>
-pub type Effect = report.Effect
-pub type Unsettled = report.Unsettled
-pub type Stop<Cause: Owned> = report.Stop<Cause>
-pub type ResultCount = report.ResultCount
 pub type BatchSize = sizing.BatchSize
 
 pub data Options {

@@ -1,6 +1,6 @@
 // Keeps the outcome of each item, and hands out batches of the items that are still open.
 
-import ./report { Outcome }
+import ./batches { Outcome }
 
 // The positions of a batch's items, from `start` up to but not including `end`.
 pub data Span { start: Size, end: Size } where start < end

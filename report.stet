@@ -1,5 +1,7 @@
 // What a run tells its caller.
 
+part of batches
+
 // How one item ended.
 pub type Outcome<Output: Owned, Cause: Owned> =
   | succeeded(Output)
