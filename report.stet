@@ -25,6 +25,19 @@ pub type Stop<Cause: Owned> =
 
 pub data ResultCount { expected: Size, returned: Size }
 
+Stop<Cause: Owned + Shown> is Shown {
+  fn text(self) -> Text {
+    match self {
+      :finished => "every item is settled"
+      :out_of_calls => "the budget of calls ran out"
+      :general_failure(cause) => "the failures look general: {cause}"
+      :unavailable(cause) => "the service is unavailable: {cause}"
+      :unknown(cause) => "a batch may or may not have been applied: {cause}"
+      :wrong_result_count(count) => "a batch of {count.expected} was accepted with {count.returned.with_noun("result", "results")}"
+    }
+  }
+}
+
 pub data Report<Output: Owned, Cause: Owned> {
   // One for each item, in input order.
   outcomes: List<Outcome<Output, Cause>>,

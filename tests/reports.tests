@@ -1,4 +1,4 @@
-import batches { Outcome, Report, Unsettled }
+import batches { Outcome, Report, ResultCount, Stop, Unsettled }
 import ./importer { positions }
 
 type Problem = duplicate | too_long
@@ -32,4 +32,15 @@ test "the lists hold each item once, in input order" (outcomes: List<Outcome<u8,
   lists.push(report.unsettled().maybe_applied)
   expect lists.all(list => list.is_sorted())
   expect lists.flat_map(list => list).sorted() == positions(outcomes.size)
+}
+
+fn describe(stop: Stop<Problem>) -> Text { "{stop}" }
+
+test describe {
+  :finished                   => "every item is settled"
+  :out_of_calls               => "the budget of calls ran out"
+  :general_failure(:too_long) => "the failures look general: too_long"
+  :unavailable(:too_long)     => "the service is unavailable: too_long"
+  :unknown(:duplicate)        => "a batch may or may not have been applied: duplicate"
+  :wrong_result_count(ResultCount { expected: 2, returned: 1 }) => "a batch of 2 was accepted with 1 result"
 }
