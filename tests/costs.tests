@@ -24,6 +24,7 @@ test "scattered failures take a fifth fewer calls than plain halving" {
   run = import_rejecting(count, plenty, item => bad[item])
   expect run.isolated(item => bad[item])
   expect run.report.calls <= calls_by_halving(bad) * 4 / 5
+  expect run.report.calls < count * 6 / 5
 }
 
 test "a list that's all bad takes little more than a call for each item" {

@@ -10,6 +10,13 @@ test "the items before a suspect go first, and then the suspect alone" {
   expect run.isolated(item => item == 3)
 }
 
+test "one bad item in a thousand takes at most nine calls with a right hint" {
+  for bad in 0..1000 {
+    run = import_hinting(1000, plenty, item => item == bad, batch => bad - batch[0])
+    expect run.isolated(item => item == bad) and run.report.calls <= 9
+  }
+}
+
 test "a wrong hint doesn't get its item blamed" {
   run = import_hinting(6, plenty, item => item == 4, _ => 1)
   expect run.submitted[..3] == [positions(6), [0], [1]]
