@@ -74,6 +74,9 @@ pub fn run<Item, Output: Owned, Cause: Owned + Copy>(
   claim result.calls == submit.calls.size
   claim if result.stop is :out_of_calls { result.calls == options.max_calls }
 
+  // A batch's positions are positions in the caller's list.
+  claim before submit<Item, Output, Cause>(given, _) { identical(given, items) }
+
   // An item that was applied, or may have been, is never submitted again.
   claim before submit(_, batch) {
     every submit<Item, Output, Cause>(_, earlier) returned answer {
@@ -167,8 +170,9 @@ pub fn run<Item, Output: Owned, Cause: Owned + Copy>(
   Report { outcomes: ledger.close(excuse_streak: looks_general), calls, stop: stop else :finished }
 }
 
-// This is the only call of `apply`. The claims of `run` are about the calls of this function.
-fn submit<Item, Output: Owned, Cause: Owned>(
+// This is the only call of `apply`. The claims of `run` are about the calls of this function, and
+// proved.stet ties those to the calls of `apply`.
+internal fn submit<Item, Output: Owned, Cause: Owned>(
   items: [Item],
   batch: Span,
   apply: fn([Item]) -> Answer<Output, Cause>,

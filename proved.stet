@@ -1,14 +1,85 @@
 // This file is only here for its proofs. A generic function is proved for the types and the
 // function that it's given, so this gives `run` a port, which may answer anything at each call.
+//
+// The claims of `run` can't name the caller's function, so they speak of `submit`. The claims here
+// are about the calls that the caller's function really gets.
 
 import ./batches { Answer, Options, Report, Unsettled }
+import ./ledger { Span }
 
 pub port Service {
   apply(batch: [Int]) -> Answer<Int, Text>
 }
 
+pub fn submit_to_any_service(items: [Int], batch: Span) -> Answer<Int, Text> {
+  // Each `submit` is one call, with the items at those positions, and its answer is passed on.
+  claim Service.apply.calls.size == 1
+  claim before Service.apply(sent) {
+    batch.end <= items.size and sent == items[batch.start..batch.end]
+  }
+
+  claim last Service.apply returned answer and identical(answer, result)
+
+  batches.submit(items, batch, sent => Service.apply(sent))
+}
+
 pub fn run_against_any_service(items: [Int], options: Options) -> Report<Int, Text> {
+  // The budget holds. Since `calls` also counts the calls of `submit`, no call goes round it.
+  claim Service.apply.calls.size <= options.max_calls
+  claim result.calls == Service.apply.calls.size
+
+  // What may have been applied is never sent again, and never reported as safe to send again. The
+  // service can't tell equal items apart, so for those see the claims of `run`, which go by
+  // position.
+  claim before Service.apply(sent) {
+    if are_distinct(items) {
+      every item in sent { not may_have_applied(item) }
+    }
+  }
+
+  claim every position, outcome in result.outcomes {
+    if are_distinct(items) and outcome is :unsettled(:not_applied) | :failed(_) {
+      position < items.size and not may_have_applied(items[position])
+    }
+  }
+
+  // A result is one that the service gave for that very item.
+  claim every position, outcome in result.outcomes {
+    if outcome is :succeeded(output) {
+      position < items.size
+        and any Service.apply(sent) returned answer {
+          answer is :accepted(outputs) and outputs.size == sent.size and any index in 0..sent.size {
+            sent[index] == items[position] and outputs[index] == output
+          }
+        }
+    }
+  }
+
+  // An item is only blamed if the service got it alone, and rejected it.
+  claim every position, outcome in result.outcomes {
+    if outcome is :failed(cause) {
+      position < items.size
+        and any Service.apply(sent) returned answer {
+          sent == [items[position]]
+            and answer is :rejected(given) | :rejected_at(_, given)
+            and given == cause
+        }
+    }
+  }
+
   batches.run(items, options, batch => Service.apply(batch))
+}
+
+spec fn are_distinct(items: [Int]) -> Bool {
+  every i in 0..items.size {
+    every j in 0..i { items[i] != items[j] }
+  }
+}
+
+spec fn may_have_applied(item: Int) -> Bool {
+  any Service.apply(sent) returned answer {
+    sent.has(item) and answer is :accepted(_) | :unknown(_)
+  }
 }
 
 pub fn list_outcomes(
