@@ -95,6 +95,17 @@ pub fn run<Item, Output: Owned, Cause: Owned + Copy>(
     every outcome in result.outcomes { outcome is not :unsettled(_) }
   }
 
+  // Nothing is submitted after an answer that ends the run, and `stop` reports just those answers.
+  claim before submit(_, _) {
+    every submit<Item, Output, Cause>(_, earlier) returned answer { not ends_run(earlier, answer) }
+  }
+
+  claim agrees_with_answers<Item, Output, Cause>(result.stop)
+
+  // A caller who only reads `stop` never misses that an item may have been applied.
+  claim (result.stop is :unknown(_) | :wrong_result_count(_))
+    == any outcome in result.outcomes { outcome is :unsettled(:maybe_applied) }
+
   // No batch is too large. If the order is kept, none comes before one that was applied.
   claim before submit(_, batch) {
     if options.max_batch_size is some(limit) { batch.size() <= limit }
@@ -116,12 +127,12 @@ pub fn run<Item, Output: Owned, Cause: Owned + Copy>(
     decreases options.max_calls - calls + if stop is none { 1 } else { 0 }
     invariant calls == submit.calls.size and calls <= options.max_calls
 
-    // The reason to stop is true, and no item is in doubt until there is one.
-    invariant match stop {
-      none => every outcome in ledger.outcomes { outcome is not :unsettled(:maybe_applied) }
-      some(:out_of_calls) => calls == options.max_calls
-      some(reason) => reason is not :finished
-    }
+    // The reason to stop is true, and it says whether any item is in doubt.
+    invariant stop is not some(:finished | :general_failure(_))
+      and if stop is some(:out_of_calls) { calls == options.max_calls }
+    invariant agrees_with_answers<Item, Output, Cause>(stop else :finished)
+    invariant (stop is some(:unknown(_) | :wrong_result_count(_)))
+      == any outcome in ledger.outcomes { outcome is :unsettled(:maybe_applied) }
 
     // The ledger agrees with the calls so far.
     invariant ledger.outcomes.size == items.size
@@ -220,6 +231,40 @@ fn record<Output: Owned, Cause: Owned>(
 
 spec fn may_have_applied<Output: Owned, Cause: Owned>(answer: Answer<Output, Cause>) -> Bool {
   answer is :accepted(_) | :unknown(_)
+}
+
+spec fn ends_run<Output: Owned, Cause: Owned>(batch: Span, answer: Answer<Output, Cause>) -> Bool {
+  match answer {
+    :accepted(outputs) => outputs.size != batch.end - batch.start
+    :rejected(_) | :rejected_at(_, _) => false
+    :unavailable(_) | :unknown(_) => true
+  }
+}
+
+// Whether `stop` passes on an answer that ended the run.
+spec fn reports<Output: Owned, Cause: Owned>(
+  stop: Stop<Cause>,
+  batch: Span,
+  answer: Answer<Output, Cause>,
+) -> Bool {
+  match stop {
+    :unavailable(cause) => answer is :unavailable(given) and identical(given, cause)
+    :unknown(cause) => answer is :unknown(given) and identical(given, cause)
+    :wrong_result_count(count) => answer is :accepted(outputs)
+      and count.returned == outputs.size
+      and count.expected == batch.end - batch.start
+    :finished | :out_of_calls | :general_failure(_) => false
+  }
+}
+
+// Whether `stop` reports any answer so far that ends the run, and makes none up.
+spec fn agrees_with_answers<Item, Output: Owned, Cause: Owned>(stop: Stop<Cause>) -> Bool {
+  is_each_reported = every submit<Item, Output, Cause>(_, batch) returned answer {
+    if ends_run(batch, answer) { reports(stop, batch, answer) }
+  }
+
+  was_ended = any submit<Item, Output, Cause>(_, batch) returned answer { ends_run(batch, answer) }
+  is_each_reported and (was_ended or stop is :finished | :out_of_calls | :general_failure(_))
 }
 
 // Whether the calls so far justify an item's outcome.
