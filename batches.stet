@@ -91,9 +91,8 @@ pub fn run<Item, Output: Owned, Cause: Owned + Copy>(
   }
 
   claim has_every_acceptance<Item, Output, Cause>(result.outcomes)
-  claim if result.stop is :finished {
-    every outcome in result.outcomes { outcome is not :unsettled(_) }
-  }
+  claim (result.stop is :finished)
+    == every outcome in result.outcomes { outcome is not :unsettled(_) }
 
   // Nothing is submitted after an answer that ends the run, and `stop` reports just those answers.
   claim before submit(_, _) {
@@ -105,6 +104,32 @@ pub fn run<Item, Output: Owned, Cause: Owned + Copy>(
   // A caller who only reads `stop` never misses that an item may have been applied.
   claim (result.stop is :unknown(_) | :wrong_result_count(_))
     == any outcome in result.outcomes { outcome is :unsettled(:maybe_applied) }
+
+  // The items that were rejected alone are blamed, except those of a streak that looks general.
+  claim every position, outcome in result.outcomes {
+    (outcome is :failed(_))
+      == (was_rejected_alone<Item, Output, Cause>(position)
+        and not (is_in_streak<Item, Output, Cause>(position)
+          and has_long_streak<Item, Output, Cause>(items.size, options, extra: 0)))
+  }
+
+  // The run gives up as soon as its probes have failed too, or there's nothing left to probe.
+  claim before submit(_, _) {
+    not has_long_streak<Item, Output, Cause>(items.size, options, extra: options.probes())
+  }
+
+  claim if has_long_streak<Item, Output, Cause>(items.size, options, extra: options.probes()) {
+    result.stop is :general_failure(_)
+  }
+
+  claim if result.stop is :general_failure(cause) {
+    was_last_rejected_for<Item, Output, Cause>(cause)
+      and has_long_streak<Item, Output, Cause>(items.size, options, extra: 0)
+      and (has_long_streak<Item, Output, Cause>(items.size, options, extra: options.probes())
+        or every position, outcome in result.outcomes {
+          outcome is :succeeded(_) or was_rejected_alone<Item, Output, Cause>(position)
+        })
+  }
 
   // No batch is too large. If the order is kept, none comes before one that was applied.
   claim before submit(_, batch) {
@@ -141,22 +166,43 @@ pub fn run<Item, Output: Owned, Cause: Owned + Copy>(
         is_borne_out<Item, Output, Cause>(position, outcome)
       }
 
-    // What may have been applied is never open again, and if the order is kept, it's before what
-    // is.
+    invariant every position, outcome in ledger.outcomes {
+      (outcome is :failed(_)) == was_rejected_alone<Item, Output, Cause>(position)
+    }
+
+    // So does its streak, and only the last call can have made that long enough to give up.
+    invariant every position in 0..items.size {
+      ledger.streak.has(position) == is_in_streak<Item, Output, Cause>(position)
+    }
+
+    invariant if stop is not none { options.next_move(ledger.streak.size) is not :give_up }
+    invariant if stop is none and options.next_move(ledger.streak.size) is not :carry_on {
+      ledger.streak.last() is some(position)
+        and ledger.outcomes[position] is :failed(cause)
+        and was_last_rejected_for<Item, Output, Cause>(cause)
+    }
+
+    // What may have been applied is never open again.
     invariant every submit<Item, Output, Cause>(_, earlier) returned answer {
       if may_have_applied(answer) {
-        earlier.end <= items.size
-          and (every position in earlier.start..earlier.end {
-            ledger.outcomes[position] is :succeeded(_) | :unsettled(:maybe_applied)
-          })
-          and if options.keep_order and ledger.remaining is some(span) { earlier.end <= span.start }
+        earlier.end <= items.size and every position in earlier.start..earlier.end {
+          ledger.outcomes[position] is :succeeded(_) | :unsettled(:maybe_applied)
+        }
       }
     }
 
-    invariant if options.max_batch_size is some(limit) and ledger.remaining is some(span) {
-      planner.keeps_to(limit, span.start)
+    // If the order is kept, it's before all that's open.
+    invariant if options.keep_order and ledger.remaining is some(span) {
+      every submit<Item, Output, Cause>(_, earlier) returned answer {
+        if may_have_applied(answer) { earlier.end <= span.start }
+      }
     }
 
+    invariant planner.max_size() == options.first_batch_size(items.size)
+      and if ledger.remaining is some(span) { planner.keeps_to_max_size(span.start) }
+
+    prove streak_length<Item, Output, Cause>(items.size)
+      == range_list(0, items.size).count(position => ledger.streak.has(position))
     proposal = match options.next_move(ledger.failures_in_a_row()) {
       :carry_on => planner.propose(remaining)
       :probe(number) => probing.propose(remaining, number)
@@ -167,10 +213,24 @@ pub fn run<Item, Output: Owned, Cause: Owned + Copy>(
       stop = :out_of_calls
     } else {
       batch = ledger.open_batch(proposal)
+
+      // Only a probe is taken from further on.
+      prove batch.start == remaining.start or (batch.size() == 1 and not options.keep_order)
+
+      // If two spans overlap, one of them has the other's start.
+      prove every submit<Item, Output, Cause>(_, earlier) returned answer {
+        if may_have_applied(answer) {
+          not batch.has(earlier.start) and not earlier.has(batch.start)
+        }
+      }
+
       calls += 1
       stop = record(edit ledger, edit planner, batch, submit(items, batch, apply))
     }
   }
+
+  prove streak_length<Item, Output, Cause>(items.size)
+    == range_list(0, items.size).count(position => ledger.streak.has(position))
 
   // A long streak is excused even if something else stopped the run before its probes were done.
   looks_general = options.next_move(ledger.failures_in_a_row()) is not :carry_on
@@ -199,6 +259,42 @@ fn record<Output: Owned, Cause: Owned>(
   take answer: Answer<Output, Cause>,
 ) -> Stop<Cause>? {
   proved require ledger.is_all_open(batch)
+  proved require batch.size() == 1
+    or (ledger.remaining is some(span)
+      and batch.start == span.start
+      and batch.size() <= planner.max_size())
+  proved require ledger.remaining is some(span) and planner.keeps_to_max_size(span.start)
+
+  claim (result is not none) == ends_run(batch, old answer)
+  claim if result is some(stop) { reports(stop, batch, old answer) }
+
+  claim ledger.outcomes.size == old ledger.outcomes.size
+  claim every position, outcome in ledger.outcomes {
+    if batch.has(position) {
+      follows_from(outcome, position, batch, old answer)
+    } else {
+      identical(outcome, (old ledger.outcomes)[position])
+    }
+  }
+
+  claim if ledger.remaining is some(span) {
+    (old ledger.remaining) is some(before)
+      and before.start <= span.start
+      and if may_have_applied(old answer) and batch.start == before.start {
+        batch.end <= span.start
+      }
+  }
+
+  claim if is_success(batch, old answer) {
+    ledger.streak.is_empty()
+  } else if is_lone_rejection(batch, old answer) {
+    ledger.streak == old ledger.streak + [batch.start]
+  } else {
+    ledger.streak == old ledger.streak
+  }
+
+  claim planner.max_size() == (old planner).max_size()
+  claim if ledger.remaining is some(span) { planner.keeps_to_max_size(span.start) }
 
   match take answer {
     :accepted(outputs) => {

@@ -6,6 +6,41 @@ spec fn may_have_applied<Output: Owned, Cause: Owned>(answer: Answer<Output, Cau
   answer is :accepted(_) | :unknown(_)
 }
 
+spec fn is_success<Output: Owned, Cause: Owned>(
+  batch: Span,
+  answer: Answer<Output, Cause>,
+) -> Bool {
+  answer is :accepted(outputs) and outputs.size == batch.end - batch.start
+}
+
+spec fn is_lone_rejection<Output: Owned, Cause: Owned>(
+  batch: Span,
+  answer: Answer<Output, Cause>,
+) -> Bool {
+  batch.end == batch.start + 1 and answer is :rejected(_) | :rejected_at(_, _)
+}
+
+// Whether this is the outcome that an answer gives the item at a position in its batch.
+spec fn follows_from<Output: Owned, Cause: Owned>(
+  outcome: Outcome<Output, Cause>,
+  position: Int,
+  batch: Span,
+  answer: Answer<Output, Cause>,
+) -> Bool {
+  match outcome {
+    :succeeded(output) => is_success(batch, answer)
+      and batch.has(position)
+      and answer is :accepted(outputs)
+      and identical(outputs[position - batch.start], output)
+    :failed(cause) => is_lone_rejection(batch, answer)
+      and answer is :rejected(given) | :rejected_at(_, given)
+      and identical(given, cause)
+    :unsettled(:maybe_applied) => may_have_applied(answer) and not is_success(batch, answer)
+    :unsettled(:not_applied) =>
+      not may_have_applied(answer) and not is_lone_rejection(batch, answer)
+  }
+}
+
 spec fn ends_run<Output: Owned, Cause: Owned>(batch: Span, answer: Answer<Output, Cause>) -> Bool {
   match answer {
     :accepted(outputs) => outputs.size != batch.end - batch.start
@@ -74,9 +109,49 @@ spec fn has_every_acceptance<Item, Output: Owned, Cause: Owned>(
   outcomes: [Outcome<Output, Cause>],
 ) -> Bool {
   every submit<Item, Output, Cause>(_, batch) returned answer {
-    if answer is :accepted(outputs) and outputs.size == batch.end - batch.start {
+    if is_success(batch, answer) {
       batch.end <= outcomes.size
         and every position in batch.start..batch.end { outcomes[position] is :succeeded(_) }
     }
   }
+}
+
+spec fn was_rejected_alone<Item, Output: Owned, Cause: Owned>(position: Int) -> Bool {
+  any submit<Item, Output, Cause>(_, batch) returned answer {
+    batch.start == position and is_lone_rejection(batch, answer)
+  }
+}
+
+spec fn was_last_rejected_for<Item, Output: Owned, Cause: Owned>(cause: Cause) -> Bool {
+  after submit<Item, Output, Cause>(_, _) returned answer {
+    submit<Item, Output, Cause> called
+      or (answer is :rejected(given) | :rejected_at(_, given) and identical(given, cause))
+  }
+}
+
+// Whether an item was rejected alone, and that came after every batch that succeeded.
+spec fn is_in_streak<Item, Output: Owned, Cause: Owned>(position: Int) -> Bool {
+  was_rejected_alone<Item, Output, Cause>(position)
+    and after submit<Item, Output, Cause>(_, batch) returned answer {
+      if is_success(batch, answer) { was_rejected_alone<Item, Output, Cause>(position) }
+    }
+}
+
+spec fn streak_length<Item, Output: Owned, Cause: Owned>(item_count: Int) -> Int {
+  range_list(0, item_count).count(position => is_in_streak<Item, Output, Cause>(position))
+}
+
+// Whether the streak looks general, with `extra` failures to spare.
+spec fn has_long_streak<Item, Output: Owned, Cause: Owned>(
+  item_count: Int,
+  options: Options,
+  extra: Int,
+) -> Bool {
+  options.give_up_after is some(limit)
+    and streak_length<Item, Output, Cause>(item_count) >= limit + extra
+}
+
+// How many items README.md says are tried before a run gives up.
+spec fn Options.probes(self) -> Int {
+  if @keep_order { 0 } else { 8 }
 }

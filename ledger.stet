@@ -14,7 +14,7 @@ pub type Ledger<Output: Owned, Cause: Owned> {
   // The span from the first open item to the last, or none if no item is open.
   pub readonly remaining: Span?,
   // The positions of the items that have been blamed since a batch was last accepted.
-  streak: List<Size> = [],
+  pub readonly streak: List<Size> = [],
 }
   claim if @remaining is some(span) {
     span.end <= @outcomes.size
@@ -27,6 +27,8 @@ pub type Ledger<Output: Owned, Cause: Owned> {
   claim every position in @streak {
     position < @outcomes.size and @outcomes[position] is :failed(_)
   }
+  // No item is counted twice.
+  claim @streak.size == range_list(0, @outcomes.size).count(position => @streak.has(position))
 
 // Only an open item may be submitted.
 pub fn is_open<Output: Owned, Cause: Owned>(outcome: Outcome<Output, Cause>) -> Bool {
@@ -64,7 +66,7 @@ pub fn Ledger.open_batch(self, proposal: Span) -> Span {
 
 pub fn Ledger.accept(edit self, batch: Span, take outputs: List<Output>) {
   proved require @is_all_open(batch) and outputs.size == batch.size()
-  claim @outcomes.size == old @outcomes.size
+  claim @outcomes.size == old @outcomes.size and @streak.is_empty()
   claim every position, outcome in @outcomes {
     if batch.has(position) {
       outcome is :succeeded(output) and identical(output, (old outputs)[position - batch.start])
@@ -81,10 +83,20 @@ pub fn Ledger.accept(edit self, batch: Span, take outputs: List<Output>) {
 // Blames the batch's item if it was alone. Otherwise they all stay open.
 pub fn Ledger.reject(edit self, batch: Span, take cause: Cause) {
   proved require @is_all_open(batch)
+  claim every position in 0..@outcomes.size {
+    @streak.has(position)
+      == ((old @streak).has(position) or (batch.size() == 1 and position == batch.start))
+  }
 
   if batch.size() > 1 { return }
   @outcomes[batch.start] = :failed(cause)
   @streak.push(batch.start)
+  proof count_differs_at(
+    range_list(0, @outcomes.size),
+    batch.start,
+    position => @streak.has(position),
+    position => (old @streak).has(position),
+  )
   @remaining = trimmed(@remaining, @outcomes)
 }
 
@@ -139,8 +151,11 @@ pub fn Ledger.last_cause<Output: Owned, Cause: Owned + Copy>(self) -> Cause? {
 pub fn Ledger.close(take self, excuse_streak: Bool) -> List<Outcome<Output, Cause>> {
   claim result.size == old @outcomes.size
   claim every position, before in old @outcomes {
-    identical(result[position], before)
-      or (excuse_streak and before is :failed(_) and is_open(result[position]))
+    if excuse_streak and (old @streak).has(position) {
+      before is :failed(_) and is_open(result[position])
+    } else {
+      identical(result[position], before)
+    }
   }
 
   var outcomes = take @outcomes

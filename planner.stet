@@ -25,6 +25,9 @@ pub fn Planner.new(max_batch_size: BatchSize) -> Planner {
 }
 
 pub fn Planner.propose(self, remaining: Span) -> Span {
+  claim result.start == remaining.start
+  claim if @keeps_to_max_size(remaining.start) { result.size() <= @max_size() }
+
   size = @size_from(remaining.start)
   Span { start: remaining.start, end: min(remaining.start + size, remaining.end) }
 }
@@ -80,7 +83,9 @@ fn Planner.end_search(edit self) {
   @sizer.note_failure()
 }
 
-// Whether a batch that's proposed from `start` or later has at most `limit` items.
-pub spec fn Planner.keeps_to(self, limit: Int, start: Int) -> Bool {
-  @sizer.max_size <= limit and if @search is some(search) { search.end - start <= limit }
+pub spec fn Planner.max_size(self) -> Int { @sizer.max_size }
+
+// Whether a batch that's proposed from `start` or later has at most `max_size` items.
+pub spec fn Planner.keeps_to_max_size(self, start: Int) -> Bool {
+  if @search is some(search) { search.end - start <= @max_size() }
 }

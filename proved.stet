@@ -2,7 +2,8 @@
 // function that it's given, so this gives `run` a port, which may answer anything at each call.
 //
 // The claims of `run` can't name the caller's function, so they speak of `submit`. The claims here
-// are about the calls that the caller's function really gets.
+// are about the calls that the caller's function really gets. They're spread over several
+// functions, since that keeps each proof small.
 
 import ./batches { Answer, Options, Report, Unsettled }
 import ./ledger { Span }
@@ -23,20 +24,38 @@ pub fn submit_to_any_service(items: [Int], batch: Span) -> Answer<Int, Text> {
   batches.submit(items, batch, sent => Service.apply(sent))
 }
 
-pub fn run_against_any_service(items: [Int], options: Options) -> Report<Int, Text> {
-  // The budget holds. Since `calls` also counts the calls of `submit`, no call goes round it.
-  claim Service.apply.calls.size <= options.max_calls
-  claim result.calls == Service.apply.calls.size
+pub data CountedRun { report: Report<Int, Text>, calls_received: Int }
 
-  // What may have been applied is never sent again, and never reported as safe to send again. The
-  // service can't tell equal items apart, so for those see the claims of `run`, which go by
-  // position.
+pub fn run_keeps_to_budget(items: [Int], options: Options) -> CountedRun {
+  // The report also counts the calls of `submit`, so no call goes round that.
+  claim result.calls_received <= options.max_calls
+  claim result.calls_received == result.report.calls
+
+  var calls_received = 0
+  report = batches.run(items, options, batch => {
+    calls_received += 1
+    Service.apply(batch)
+  })
+
+  CountedRun { report, calls_received }
+}
+
+pub fn run_applies_nothing_twice(items: [Int], options: Options) -> Report<Int, Text> {
+  // What may have been applied is never sent again. The service can't tell equal items apart, so
+  // for those see the claims of `run`, which go by position.
   claim before Service.apply(sent) {
     if are_distinct(items) {
       every item in sent { not may_have_applied(item) }
     }
   }
 
+  report = batches.run(items, options, batch => Service.apply(batch))
+  prove is_each_call_a_submit(items)
+  report
+}
+
+pub fn run_reports_what_happened(items: [Int], options: Options) -> Report<Int, Text> {
+  // What may have been applied is never reported as safe to send again.
   claim every position, outcome in result.outcomes {
     if are_distinct(items) and outcome is :unsettled(:not_applied) | :failed(_) {
       position < items.size and not may_have_applied(items[position])
@@ -67,7 +86,26 @@ pub fn run_against_any_service(items: [Int], options: Options) -> Report<Int, Te
     }
   }
 
-  batches.run(items, options, batch => Service.apply(batch))
+  report = batches.run(items, options, batch => Service.apply(batch))
+  prove is_each_call_a_submit(items)
+  prove is_each_submit_a_call(items)
+  report
+}
+
+spec fn is_each_call_a_submit(items: [Int]) -> Bool {
+  not any Service.apply(sent) returned answer {
+    not any batches.submit<Int, Int, Text>(_, batch) returned given {
+      batch.end <= items.size and sent == items[batch.start..batch.end] and identical(given, answer)
+    }
+  }
+}
+
+spec fn is_each_submit_a_call(items: [Int]) -> Bool {
+  not any batches.submit<Int, Int, Text>(_, batch) returned given {
+    not any Service.apply(sent) returned answer {
+      batch.end <= items.size and sent == items[batch.start..batch.end] and identical(given, answer)
+    }
+  }
 }
 
 spec fn are_distinct(items: [Int]) -> Bool {
