@@ -6,7 +6,7 @@ pub module
 part history, report
 
 import ./ledger { Ledger, Span }
-import ./planner { Planner }
+import ./planner { Planner, halvings }
 import ./probing
 import ./sizing
 
@@ -142,6 +142,9 @@ pub fn run<Item, Output: Owned, Cause: Owned + Copy>(
     }
   }
 
+  // Each call makes progress, so a large enough budget never runs out.
+  claim result.calls <= options.ample_budget(items.size)
+  claim if result.stop is :out_of_calls { options.max_calls < options.ample_budget(items.size) }
   claim terminates
 
   var ledger = Ledger<Output, Cause>.new(items.size)
@@ -200,6 +203,14 @@ pub fn run<Item, Output: Owned, Cause: Owned + Copy>(
 
     invariant planner.max_size() == options.first_batch_size(items.size)
       and if ledger.remaining is some(span) { planner.keeps_to_max_size(span.start) }
+
+    // What's left of an ample budget is enough for the open items.
+    invariant calls <= options.ample_budget(items.size)
+    invariant if stop is none {
+      calls + most_calls_left(ledger, planner) <= options.ample_budget(items.size)
+    }
+
+    invariant if stop is some(:out_of_calls) { calls < options.ample_budget(items.size) }
 
     prove streak_length<Item, Output, Cause>(items.size)
       == range_list(0, items.size).count(position => ledger.streak.has(position))
@@ -260,9 +271,7 @@ fn record<Output: Owned, Cause: Owned>(
 ) -> Stop<Cause>? {
   proved require ledger.is_all_open(batch)
   proved require batch.size() == 1
-    or (ledger.remaining is some(span)
-      and batch.start == span.start
-      and batch.size() <= planner.max_size())
+    or (ledger.remaining is some(span) and batch.start == span.start and planner.allows(batch))
   proved require ledger.remaining is some(span) and planner.keeps_to_max_size(span.start)
 
   claim (result is not none) == ends_run(batch, old answer)
@@ -295,6 +304,9 @@ fn record<Output: Owned, Cause: Owned>(
 
   claim planner.max_size() == (old planner).max_size()
   claim if ledger.remaining is some(span) { planner.keeps_to_max_size(span.start) }
+  claim if result is none {
+    most_calls_left(ledger, planner) < most_calls_left(old ledger, old planner)
+  }
 
   match take answer {
     :accepted(outputs) => {

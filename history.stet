@@ -155,3 +155,21 @@ spec fn has_long_streak<Item, Output: Owned, Cause: Owned>(
 spec fn Options.probes(self) -> Int {
   if @keep_order { 0 } else { 8 }
 }
+
+// A budget that's enough whatever the answers are.
+internal spec fn Options.ample_budget(self, item_count: Size) -> Int {
+  item_count * (halvings(min(item_count, @max_batch_size else item_count)) + 2)
+}
+
+spec fn most_calls_left<Output: Owned, Cause: Owned>(
+  ledger: Ledger<Output, Cause>,
+  planner: Planner,
+) -> Int {
+  opaque
+
+  claim result >= if ledger.remaining is none { 0 } else { 1 }
+
+  span = ledger.remaining else return 0
+  planner.calls_to_settle(span.start)
+    + (ledger.open_count() - 1) * (halvings(planner.max_size()) + 2)
+}

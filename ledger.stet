@@ -40,6 +40,8 @@ pub spec fn Ledger.is_all_open(self, batch: Span) -> Bool {
     and every position in batch.start..batch.end { is_open(@outcomes[position]) }
 }
 
+pub spec fn Ledger.open_count(self) -> Int { @outcomes.count(outcome => is_open(outcome)) }
+
 pub fn Ledger.new(item_count: Size) -> Ledger<Output, Cause> {
   claim result.outcomes.size == item_count and every outcome in result.outcomes { is_open(outcome) }
 
@@ -67,6 +69,7 @@ pub fn Ledger.open_batch(self, proposal: Span) -> Span {
 pub fn Ledger.accept(edit self, batch: Span, take outputs: List<Output>) {
   proved require @is_all_open(batch) and outputs.size == batch.size()
   claim @outcomes.size == old @outcomes.size and @streak.is_empty()
+  claim @open_count() < (old self).open_count()
   claim every position, outcome in @outcomes {
     if batch.has(position) {
       outcome is :succeeded(output) and identical(output, (old outputs)[position - batch.start])

@@ -25,7 +25,7 @@ pub fn Planner.new(max_batch_size: BatchSize) -> Planner {
 }
 
 pub fn Planner.propose(self, remaining: Span) -> Span {
-  claim result.start == remaining.start
+  claim result.start == remaining.start and @allows(result)
   claim if @keeps_to_max_size(remaining.start) { result.size() <= @max_size() }
 
   size = @size_from(remaining.start)
@@ -56,6 +56,10 @@ pub fn Planner.note_accepted(edit self, batch: Span) {
 
 // The hint is an index into the batch, and is ignored if it's outside it.
 pub fn Planner.note_rejected(edit self, batch: Span, hint: Int?) {
+  claim if batch.size() > 1 and (old self).allows(batch) {
+    @calls_to_settle(batch.start) < (old self).calls_to_settle(batch.start)
+  }
+
   if @search is some(search) and search.suspect is some(suspect) {
     if suspect >= batch.end {
       @trusts_hints = false
@@ -88,4 +92,29 @@ pub spec fn Planner.max_size(self) -> Int { @sizer.max_size }
 // Whether a batch that's proposed from `start` or later has at most `max_size` items.
 pub spec fn Planner.keeps_to_max_size(self, start: Int) -> Bool {
   if @search is some(search) { search.end - start <= @max_size() }
+}
+
+// The most calls that it can take to settle the item at `start`. Each rejection halves the batch,
+// except for the first whose hint is followed.
+pub spec fn Planner.calls_to_settle(self, start: Size) -> Int {
+  is_following_hint = @search is some(search) and search.suspect is not none
+  halvings(@size_from(start)) + if @trusts_hints and not is_following_hint { 2 } else { 1 }
+}
+
+pub spec fn Planner.allows(self, batch: Span) -> Bool {
+  batch.end - batch.start <= @size_from(batch.start)
+}
+
+// The base 2 logarithm, rounded down.
+pub spec fn halvings(size: Int) -> Int {
+  claim result >= 0
+
+  if size <= 1 { 0 } else { 1 + halvings(size / 2) }
+}
+
+pub proof fn smaller_takes_no_more_halvings(smaller: Int, larger: Int) {
+  about halvings(smaller), halvings(larger)
+  claim if smaller <= larger { halvings(smaller) <= halvings(larger) }
+
+  if 1 < smaller <= larger { smaller_takes_no_more_halvings(smaller / 2, larger / 2) }
 }

@@ -1,12 +1,19 @@
 // A batch function for the tests. Its items are their own positions, and it keeps each batch.
 
-import batches { Answer, Options, Report }
+import batches { Answer, BatchSize, Options, Report }
 
 pub const plenty = Options { max_calls: 1_000_000, keep_order: true }
 
 pub data Import { report: Report<Int, Text>, submitted: List<List<Int>> }
 
 pub fn positions(count: Size) -> List<Int> { List.filled_by(count, position => position) }
+
+// The budget that README.md says is always enough.
+pub fn ample_budget(count: Size, max_batch_size: BatchSize?) -> Size {
+  first_batch_size = min(count, max_batch_size else count)
+  log2 = first_batch_size.to_radix(2, 1).size - 1
+  count * (log2 + 2)
+}
 
 pub fn import_with(
   count: Size,
