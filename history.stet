@@ -116,7 +116,7 @@ spec fn has_every_acceptance<Item, Output: Owned, Cause: Owned>(
   }
 }
 
-spec fn was_rejected_alone<Item, Output: Owned, Cause: Owned>(position: Int) -> Bool {
+internal spec fn was_rejected_alone<Item, Output: Owned, Cause: Owned>(position: Int) -> Bool {
   any submit<Item, Output, Cause>(_, batch) returned answer {
     batch.start == position and is_lone_rejection(batch, answer)
   }
@@ -130,14 +130,14 @@ spec fn was_last_rejected_for<Item, Output: Owned, Cause: Owned>(cause: Cause) -
 }
 
 // Whether an item was rejected alone, and that came after every batch that succeeded.
-spec fn is_in_streak<Item, Output: Owned, Cause: Owned>(position: Int) -> Bool {
+internal spec fn is_in_streak<Item, Output: Owned, Cause: Owned>(position: Int) -> Bool {
   was_rejected_alone<Item, Output, Cause>(position)
     and after submit<Item, Output, Cause>(_, batch) returned answer {
       if is_success(batch, answer) { was_rejected_alone<Item, Output, Cause>(position) }
     }
 }
 
-spec fn streak_length<Item, Output: Owned, Cause: Owned>(item_count: Int) -> Int {
+internal spec fn streak_length<Item, Output: Owned, Cause: Owned>(item_count: Int) -> Int {
   range_list(0, item_count).count(position => is_in_streak<Item, Output, Cause>(position))
 }
 

@@ -92,6 +92,90 @@ pub fn run_reports_what_happened(items: [Int], options: Options) -> Report<Int, 
   report
 }
 
+pub fn run_gets_good_items_through(
+  items: [Int],
+  options: Options,
+  bad: [Int],
+) -> Report<Int, Text> {
+  // If the bad items are too few to look general, just those fail, whatever the hints say.
+  claim if rejects_just(bad)
+      and are_few(bad, items, options)
+      and options.max_calls >= options.ample_budget(items.size) {
+    result.stop is :finished
+      and result.outcomes.size == items.size
+      and every position, item in items {
+        if bad.has(item) {
+          result.outcomes[position] is :failed(_)
+        } else {
+          result.outcomes[position] is :succeeded(_)
+        }
+      }
+  }
+
+  report = batches.run(items, options, batch => Service.apply(batch))
+  prove is_each_submit_a_call(items)
+  prove if rejects_just(bad) {
+    every position, item in items {
+      if batches.was_rejected_alone<Int, Int, Text>(position) { bad.has(item) }
+    }
+  }
+
+  prove if rejects_just(bad) {
+    batches.streak_length<Int, Int, Text>(items.size)
+      <= range_list(0, items.size).count(position => bad.has(items[position]))
+  }
+
+  prove range_list(0, items.size).count(position => bad.has(items[position]))
+    == items.count(item => bad.has(item))
+  report
+}
+
+// Whether the service has rejected each batch with a bad item, and accepted all the others.
+spec fn rejects_just(bad: [Int]) -> Bool {
+  every Service.apply(sent) returned answer {
+    if any item in sent { bad.has(item) } {
+      answer is :rejected(_) | :rejected_at(_, _)
+    } else {
+      answer is :accepted(outputs) and outputs.size == sent.size
+    }
+  }
+}
+
+spec fn are_few(bad: [Int], items: [Int], options: Options) -> Bool {
+  if options.give_up_after is some(limit) { items.count(item => bad.has(item)) < limit }
+}
+
+pub fn run_blames_nothing_for_an_outage(items: [Int], options: Options) -> Report<Int, Text> {
+  // If every batch is rejected, the run says that it's general, and it's safe to try them all
+  // again.
+  claim if rejects_everything()
+      and options.give_up_after is some(limit)
+      and items.size >= limit
+      and options.max_calls >= options.ample_budget(items.size) {
+    result.stop is :general_failure(_)
+      and every outcome in result.outcomes { outcome is :unsettled(:not_applied) }
+  }
+
+  report = batches.run(items, options, batch => Service.apply(batch))
+  prove is_each_submit_a_call(items)
+  prove if rejects_everything() {
+    every position in 0..items.size {
+      batches.is_in_streak<Int, Int, Text>(position)
+        == batches.was_rejected_alone<Int, Int, Text>(position)
+    }
+  }
+
+  prove if rejects_everything() and report.stop is :finished {
+    batches.streak_length<Int, Int, Text>(items.size) == items.size
+  }
+
+  report
+}
+
+spec fn rejects_everything() -> Bool {
+  every Service.apply(_) returned answer { answer is :rejected(_) | :rejected_at(_, _) }
+}
+
 spec fn is_each_call_a_submit(items: [Int]) -> Bool {
   not any Service.apply(sent) returned answer {
     not any batches.submit<Int, Int, Text>(_, batch) returned given {
