@@ -84,6 +84,13 @@ pub fn run<Item, Output: Owned, Cause: Owned + Copy>(
     }
   }
 
+  // Nor is one that was rejected alone.
+  claim before submit(_, batch) {
+    every position in batch.start..batch.end {
+      not was_rejected_alone<Item, Output, Cause>(position)
+    }
+  }
+
   // Each item has one outcome, which the calls bear out, and no accepted item is left out.
   claim result.outcomes.size == items.size
   claim every position, outcome in result.outcomes {

@@ -81,6 +81,10 @@ pub fn Report.failures<Output: Owned, Cause: Owned + Copy + Key>(self) -> Map<Ca
     }
   }
 
+  claim every _, group in result {
+    group.size > 0 and every i in 1..group.size { group[i - 1] < group[i] }
+  }
+
   var groups = Map<Cause, List<Int>>()
   for position, outcome in @outcomes {
     if outcome is :failed(cause) { groups.get_or_insert(cause, []).push(position) }

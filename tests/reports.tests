@@ -27,6 +27,8 @@ test "a report lists the results, the failures by cause and the unsettled items"
 test "the lists hold each item once, in input order" (outcomes: List<Outcome<u8, Problem>>) {
   report = Report { outcomes, calls: 0, stop: :finished }
   var lists = report.failures().values()
+  expect lists.map(group => group[0]).is_sorted()
+
   lists.push(report.results().map(((position, _)) => position))
   lists.push(report.unsettled().not_applied)
   lists.push(report.unsettled().maybe_applied)
