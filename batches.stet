@@ -211,6 +211,11 @@ pub fn run<Item, Output: Owned, Cause: Owned + Copy>(
     invariant planner.max_size() == options.first_batch_size(items.size)
       and if ledger.remaining is some(span) { planner.keeps_to_max_size(span.start) }
 
+    // The planner only counts settled items, so its count can't overflow.
+    invariant if stop is none {
+      planner.accepted_since_failure() + ledger.open_count() <= items.size
+    }
+
     // What's left of an ample budget is enough for the open items.
     invariant calls <= options.ample_budget(items.size)
     invariant if stop is none {
@@ -313,6 +318,8 @@ fn record<Output: Owned, Cause: Owned>(
   claim if ledger.remaining is some(span) { planner.keeps_to_max_size(span.start) }
   claim if result is none {
     most_calls_left(ledger, planner) < most_calls_left(old ledger, old planner)
+      and planner.accepted_since_failure() + ledger.open_count()
+        <= (old planner).accepted_since_failure() + (old ledger).open_count()
   }
 
   match take answer {

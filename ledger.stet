@@ -69,7 +69,7 @@ pub fn Ledger.open_batch(self, proposal: Span) -> Span {
 pub fn Ledger.accept(edit self, batch: Span, take outputs: List<Output>) {
   proved require @is_all_open(batch) and outputs.size == batch.size()
   claim @outcomes.size == old @outcomes.size and @streak.is_empty()
-  claim @open_count() < (old self).open_count()
+  claim @open_count() == (old self).open_count() - batch.size()
   claim every position, outcome in @outcomes {
     if batch.has(position) {
       outcome is :succeeded(output) and identical(output, (old outputs)[position - batch.start])
@@ -78,7 +78,12 @@ pub fn Ledger.accept(edit self, batch: Span, take outputs: List<Output>) {
     }
   }
 
-  for offset, output in take outputs { @outcomes[batch.start + offset] = :succeeded(output) }
+  for offset, output in take outputs {
+    invariant @outcomes.count(outcome => is_open(outcome)) == (old self).open_count() - offset
+
+    @outcomes[batch.start + offset] = :succeeded(output)
+  }
+
   @streak.clear()
   @remaining = trimmed(@remaining, @outcomes)
 }

@@ -87,6 +87,8 @@ fn Planner.end_search(edit self) {
   @sizer.note_failure()
 }
 
+pub spec fn Planner.accepted_since_failure(self) -> Int { @sizer.accepted_since_failure }
+
 pub spec fn Planner.max_size(self) -> Int { @sizer.max_size }
 
 // Whether a batch that's proposed from `start` or later has at most `max_size` items.

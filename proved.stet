@@ -207,5 +207,14 @@ spec fn may_have_applied(item: Int) -> Bool {
 pub fn list_outcomes(
   report: Report<Int, Text>,
 ) -> (List<(Int, Int)>, Map<Text, List<Int>>, Unsettled) {
+  claim never panics
+
   (report.results(), report.failures(), report.unsettled())
+}
+
+// A panic would cost the caller the record of what had been applied.
+pub fn run_never_panics(items: [Int], options: Options) -> Report<Int, Text> {
+  claim never panics
+
+  batches.run(items, options, batch => Service.apply(batch))
 }

@@ -10,7 +10,7 @@ pub type Sizer {
   // about 0.56 of their plain mean. It also falls from a million to 1 in four failures, so a list
   // that's all bad wastes few large batches.
   typical_gap: BatchSize,
-  accepted_since_failure: Size = 0,
+  pub readonly accepted_since_failure: Size = 0,
 }
 
 // Until something fails, batches are as large as they may be.
