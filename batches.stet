@@ -140,7 +140,7 @@ pub fn run<Item, Output: Owned, Cause: Owned + Copy>(
 
   // No batch is too large. If the order is kept, none comes before one that was applied.
   claim before submit(_, batch) {
-    if options.max_batch_size is some(limit) { batch.size() <= limit }
+    if options.max_batch_size is some(limit) { batch.end - batch.start <= limit }
   }
 
   claim before submit(_, batch) {
@@ -165,6 +165,7 @@ pub fn run<Item, Output: Owned, Cause: Owned + Copy>(
     // The reason to stop is true, and it says whether any item is in doubt.
     invariant stop is not some(:finished | :general_failure(_))
       and if stop is some(:out_of_calls) { calls == options.max_calls }
+    invariant if stop is some(:out_of_calls | :unavailable(_)) { ledger.remaining is not none }
     invariant agrees_with_answers<Item, Output, Cause>(stop else :finished)
     invariant (stop is some(:unknown(_) | :wrong_result_count(_)))
       == any outcome in ledger.outcomes { outcome is :unsettled(:maybe_applied) }

@@ -166,6 +166,10 @@ pub fn Ledger.close(take self, excuse_streak: Bool) -> List<Outcome<Output, Caus
     }
   }
 
+  claim if excuse_streak and old @streak.size > 0 {
+    any outcome in result { is_open(outcome) }
+  }
+
   var outcomes = take @outcomes
   if excuse_streak {
     for position in @streak { outcomes[position] = :unsettled(:not_applied) }
