@@ -48,6 +48,16 @@ test "nothing is blamed when batches are only rejected for their size" {
   expect run.isolated(_ => false)
 }
 
+test "a rejected batch whose parts are all accepted makes the next one smaller" {
+  run = import_with(100, Options { ..plenty, max_batch_size: 16 }, batch => if batch.size > 2 {
+    :rejected("big")
+  } else {
+    accept(batch)
+  })
+
+  expect run.submitted[..7].map(batch => batch.size) == [16, 8, 4, 2, 1, 1, 8]
+}
+
 test "a budget of nothing leaves everything unsettled" {
   run = import_with(2, Options { ..plenty, max_calls: 0 }, accept)
   expect run.submitted.is_empty() and run.report.stop is :out_of_calls
