@@ -182,6 +182,7 @@ pub fn run<Item, Output: Owned, Cause: Owned + Copy>(
     }
 
     // So does its streak, and only the last call can have made that long enough to give up.
+    invariant ledger.has_distinct_streak()
     invariant every position in 0..items.size {
       ledger.streak.has(position) == is_in_streak<Item, Output, Cause>(position)
     }
@@ -227,6 +228,7 @@ pub fn run<Item, Output: Owned, Cause: Owned + Copy>(
 
     prove streak_length<Item, Output, Cause>(items.size)
       == range_list(0, items.size).count(position => ledger.streak.has(position))
+
     proposal = match options.next_move(ledger.failures_in_a_row()) {
       :carry_on => planner.propose(remaining)
       :probe(number) => probing.propose(remaining, number)
@@ -307,6 +309,7 @@ fn record<Output: Owned, Cause: Owned>(
       }
   }
 
+  claim if (old ledger).has_distinct_streak() { ledger.has_distinct_streak() }
   claim if is_success(batch, old answer) {
     ledger.streak.is_empty()
   } else if is_lone_rejection(batch, old answer) {

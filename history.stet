@@ -122,6 +122,7 @@ internal spec fn was_rejected_alone<Item, Output: Owned, Cause: Owned>(position:
   }
 }
 
+// Whether the call that has no other after it was rejected for this cause.
 spec fn was_last_rejected_for<Item, Output: Owned, Cause: Owned>(cause: Cause) -> Bool {
   after submit<Item, Output, Cause>(_, _) returned answer {
     submit<Item, Output, Cause> called
@@ -161,6 +162,7 @@ internal spec fn Options.ample_budget(self, item_count: Size) -> Int {
   item_count * (halvings(min(item_count, @max_batch_size else item_count)) + 2)
 }
 
+// The most calls that it can take to settle every open item.
 spec fn most_calls_left<Output: Owned, Cause: Owned>(
   ledger: Ledger<Output, Cause>,
   planner: Planner,

@@ -27,8 +27,6 @@ pub type Ledger<Output: Owned, Cause: Owned> {
   claim every position in @streak {
     position < @outcomes.size and @outcomes[position] is :failed(_)
   }
-  // No item is counted twice.
-  claim @streak.size == range_list(0, @outcomes.size).count(position => @streak.has(position))
 
 // Only an open item may be submitted.
 pub fn is_open<Output: Owned, Cause: Owned>(outcome: Outcome<Output, Cause>) -> Bool {
@@ -91,20 +89,10 @@ pub fn Ledger.accept(edit self, batch: Span, take outputs: List<Output>) {
 // Blames the batch's item if it was alone. Otherwise they all stay open.
 pub fn Ledger.reject(edit self, batch: Span, take cause: Cause) {
   proved require @is_all_open(batch)
-  claim every position in 0..@outcomes.size {
-    @streak.has(position)
-      == ((old @streak).has(position) or (batch.size() == 1 and position == batch.start))
-  }
 
   if batch.size() > 1 { return }
   @outcomes[batch.start] = :failed(cause)
   @streak.push(batch.start)
-  proof count_differs_at(
-    range_list(0, @outcomes.size),
-    batch.start,
-    position => @streak.has(position),
-    position => (old @streak).has(position),
-  )
   @remaining = trimmed(@remaining, @outcomes)
 }
 
@@ -145,6 +133,38 @@ fn trimmed<Output: Owned, Cause: Owned>(
   while start < end and not is_open(outcomes[start]) { start += 1 }
   while start < end and not is_open(outcomes[end - 1]) { end -= 1 }
   if start < end { Span { start, end } } else { none }
+}
+
+// Whether no item is in the streak twice. As a claim of the type, each importer would have to prove
+// it.
+pub spec fn Ledger.has_distinct_streak(self) -> Bool {
+  opaque
+
+  claim if result {
+    range_list(0, @outcomes.size).count(position => @streak.has(position)) == @streak.size
+  } by {
+    distinct_positions_are_each_counted(@streak, @outcomes.size)
+  }
+
+  @streak.all_distinct(position => position)
+}
+
+proof fn distinct_positions_are_each_counted(positions: [Int], item_count: Int) {
+  require positions.all_distinct(position => position),
+    every position in positions { 0 <= position < item_count }
+  claim range_list(0, item_count).count(position => positions.has(position)) == positions.size
+
+  if positions.last() is some(newest) {
+    others = positions[..positions.size - 1]
+    distinct_positions_are_each_counted(others, item_count)
+    prove positions == others + [newest]
+    count_differs_at(
+      range_list(0, item_count),
+      newest,
+      position => positions.has(position),
+      position => others.has(position),
+    )
+  }
 }
 
 pub fn Ledger.failures_in_a_row(self) -> Size { @streak.size }
