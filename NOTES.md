@@ -2,7 +2,7 @@
 
 ## Open questions
 - **What if nobody knows whether a batch was applied,** as after a timeout? SPEC.md has only accepted and rejected. Sending it again could apply it twice, so its items end as unsettled, marked as maybe applied, and the run stops.
-- **When do failures "look general"?** Here it's when 20 items in a row (an option) have failed alone, with nothing accepted in between. Their causes aren't compared, since an outage's messages often differ. Those items are then unsettled and not failed, since they're probably innocent. So 20 truly bad items at the end of a list are left unsettled, and an outage that's answered with `:rejected` still gets its items blamed if it ends, or the run does, in fewer than 20.
+- **When do failures "look general"?** Here it's when 20 items in a row (an option) have failed alone, with nothing accepted in between. Their causes aren't compared, since an outage's messages often differ. Those items are then unsettled and not failed, since they're probably innocent. So 20 truly bad items at the end of a list are left unsettled, and an outage that's answered with `:rejected` still gets its items blamed if it ends, or the run does, in fewer than 20. So does a longer one that ends while items further on are being tried, since it then looks like a stretch of bad items.
 - **May items be applied out of order?** SPEC.md only orders the results. Trying items further on tells a bad stretch from an outage, but could spoil an import whose later rows overwrite earlier ones. So each caller has to choose, with `keep_order`.
 
 ## Rules that must always hold
@@ -12,6 +12,7 @@
 4. My batch function is never called more often than my budget allows.
 5. Each result belongs to its own item, and they come back in input order.
 6. A few bad items don't keep the good ones out, and failures that look general get nothing blamed.
+7. `stop` gives the true reason that my run ended, so it tells me whenever an item is in doubt.
 
 ## Other rules
 - A batch is never empty, and is always a run of neighboring items. Calls are made one at a time.

@@ -73,22 +73,41 @@ Positions are indexes into your list.
 | `stop` | `:finished`, `:out_of_calls`, `:general_failure(cause)`, `:unavailable(cause)`, `:unknown(cause)` or `:wrong_result_count(counts)`. It prints as a message. |
 
 ## What's proved
-These hold for any list and options, whatever your function answers:
-- Each item ends with exactly one outcome, and none is unsettled if the run says that it finished.
+These hold for any list and options, whatever your function answers.
+
+**The calls**
+- Your function is never called more often than the budget allows, and `calls` is the true count.
+- Each batch is a run of neighboring items from your list, no larger than `max_batch_size`. With `keep_order`, items are applied in input order.
+- An item that was applied, may have been, or was rejected alone is never submitted again.
+- A run ends, and doesn't panic, as long as your function returns and there's enough memory.
+- A budget of `n * (log2(b) + 2)` is *ample*: it never runs out. Here `n` is the number of items, `b` is the smaller of `n` and `max_batch_size`, and the logarithm is rounded down. That's only a ceiling, and most runs take far fewer calls.
+
+**The outcomes**
+- Each item ends with exactly one.
 - An item succeeds exactly when a batch with it was accepted with a result for each item, and it gets the result in its own place.
 - An item fails only if it was rejected alone, and has the cause that was given then.
-- An item that was applied, or may have been, is never submitted again, and is never reported as `not_applied`.
-- The budget is never exceeded, `calls` is the true count, and a run is only out of calls when it has used them all.
-- No batch is larger than `max_batch_size`, and with `keep_order`, items are applied in input order.
-- A run ends if your function returns.
-- `results()`, `failures()` and `unsettled()` list just the items that `outcomes` says they should.
+- If at least `give_up_after` items were rejected alone since a batch last succeeded, none of those is blamed, whatever stopped the run. Every other item that was rejected alone is.
+- An item that was applied, or may have been, is never reported as `not_applied`.
+- `results()`, `failures()` and `unsettled()` list just the items that `outcomes` says they should, each once, and each list of positions is in input order.
 
-The proofs are checked for Int items, Int results and Text causes (proved.stet). They speak of a batch by its positions, and take your function's word for what it applied.
+**The reason for stopping**
+- No call follows `:unavailable`, `:unknown` or the wrong number of results. `stop` then gives that very answer, even if it came while items further on were being tried, and never gives one that didn't come.
+- Some item is `maybe_applied` exactly when `stop` is `:unknown` or `:wrong_result_count`.
+- `stop` is `:finished` exactly when no item is unsettled, and is only `:out_of_calls` when they've all been used.
+- A run gives up once `give_up_after` items in a row have failed alone, or eight more without `keep_order`. It only says `:general_failure` then, or when it ran out of items for those eight, and it gives the last call's cause.
+
+**With an ample budget,** two more hold for particular functions:
+- Say that yours rejects just the batches that have a bad item, with any hints, and accepts the rest with a result for each item. If there are fewer bad items than `give_up_after`, or that's `none`, every good item succeeds and every bad one fails.
+- If yours rejects everything, and there are at least `give_up_after` items, the run says `:general_failure` and they're all `not_applied`.
+
+### Where the proofs stop
+- They're checked for Int items, Int results and Text causes, with a function that may answer anything (proved.stet). The same code runs for your types.
+- They take your function's word for what it applied, and are about one run. Equal items at different positions are different items.
+- A shorter outage that's answered with `:rejected` gets its items blamed, and so does one that ends while items further on are being tried. Answer `:unavailable` when you can tell.
 
 ## What's only tested
-- That the good items do get through, and the bad ones are found: for every choice of bad items among ten, and for lists of up to five million, which take the package well under a second.
-- That your function is handed the items at those positions, and that `stop` gives the right reason in the other cases.
-- When failures look general, and that the blame for them is taken back, and no other.
-- The numbers of calls above, with right, wrong and no hints.
-- The order within `failures()`.
-- That nothing panics. Indexes and sums that aren't proved are checked at run time.
+- The numbers of calls under Options, with right, wrong and no hints, and how batches shrink and grow.
+- Which items are tried further on, and that those get a run past a long stretch of bad items.
+- That running the `not_applied` items again loses none and applies none twice, when replies can be lost.
+- The order of the causes in `failures()`, and the messages that `stop` prints.
+- Lists of five million items, which take the package well under a second.
