@@ -157,7 +157,6 @@ proof fn distinct_positions_are_each_counted(positions: [Int], item_count: Int) 
   if positions.last() is some(newest) {
     others = positions[..positions.size - 1]
     distinct_positions_are_each_counted(others, item_count)
-    prove positions == others + [newest]
     count_differs_at(
       range_list(0, item_count),
       newest,
