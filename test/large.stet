@@ -3,7 +3,11 @@ import batches { Answer, Options }
 
 const count = 5_000_000
 
+// Each run takes under a second, so this leaves room for a slow machine.
+const time_limit = 10s
+
 data WrongReport { shape: Text }
+data TooSlow { shape: Text }
 
 fn answer(batch: [Int], is_bad: fn(Int) -> Bool) -> Answer<Int, Int> {
   if batch.first_where(is_bad) is some(item) { return :rejected(item % 3) }
@@ -14,7 +18,9 @@ fn check(shape: Str, options: Options, is_bad: fn(Int) -> Bool) {
   items = List.filled_by(count, item => item)
   started = Clock.monotonic()
   report = batches.run(items, options, batch => answer(batch, is_bad))
-  Console.print("{shape}: {report.calls} calls in {Clock.monotonic() - started}")
+  elapsed = Clock.monotonic() - started
+  Console.print("{shape}: {report.calls} calls in {elapsed}")
+  if elapsed > time_limit { fail TooSlow { shape } }
 
   is_right = report.stop is :finished
     and items.all(
@@ -32,5 +38,10 @@ fn main() {
   check("every other one", options, item => item % 2 == 0)
   check("the first half", options, item => item < count / 2)
   check("both ends", options, item => item < count / 5 or item >= count - 1000)
+  check(
+    "both ends, with frequent probes",
+    Options { ..options, give_up_after: 3 },
+    item => item < count / 3 or item >= count - count / 10,
+  )
   check("all bad", Options { ..options, give_up_after: none }, _ => true)
 }
