@@ -15,6 +15,9 @@ pub type Ledger<Output: Owned, Cause: Owned> {
   pub readonly remaining: Span?,
   // The positions of the items that have been blamed since a batch was last accepted.
   pub readonly streak: List<Size> = [],
+  // Each leads from a settled item to a later position, and skips no open item. Probes can land on
+  // the same settled stretch all through a run, and walking it each time would take quadratic time.
+  shortcuts: Map<Size, Size> = Map(),
 }
   claim if @remaining is some(span) {
     span.end <= @outcomes.size
@@ -27,10 +30,26 @@ pub type Ledger<Output: Owned, Cause: Owned> {
   claim every position in @streak {
     position < @outcomes.size and @outcomes[position] is :failed(_)
   }
+  claim are_safe_shortcuts(@shortcuts, @outcomes)
 
 // Only an open item may be submitted.
 pub fn is_open<Output: Owned, Cause: Owned>(outcome: Outcome<Output, Cause>) -> Bool {
   outcome is :unsettled(:not_applied)
+}
+
+spec fn are_safe_shortcuts<Output: Owned, Cause: Owned>(
+  shortcuts: Map<Size, Size>,
+  outcomes: [Outcome<Output, Cause>],
+) -> Bool {
+  every from, to in shortcuts { is_safe_shortcut(from, to, outcomes) }
+}
+
+spec fn is_safe_shortcut<Output: Owned, Cause: Owned>(
+  from: Int,
+  to: Int,
+  outcomes: [Outcome<Output, Cause>],
+) -> Bool {
+  0 <= from < to <= outcomes.size and every position in from..to { not is_open(outcomes[position]) }
 }
 
 pub spec fn Ledger.is_all_open(self, batch: Span) -> Bool {
@@ -50,18 +69,41 @@ pub fn Ledger.new(item_count: Size) -> Ledger<Output, Cause> {
 }
 
 // Returns a batch of open items that's no larger than the proposal, and as near to it as possible.
-pub fn Ledger.open_batch(self, proposal: Span) -> Span {
+pub fn Ledger.open_batch(edit self, proposal: Span) -> Span {
   proved require @remaining is some(span) and span.has(proposal.start)
   claim @is_all_open(result) and result.size() <= proposal.size()
   claim if is_open(@outcomes[proposal.start]) { result.start == proposal.start }
 
-  var start = proposal.start
-  while not is_open(@outcomes[start]) { start += 1 }
-
+  start = @first_open_from(proposal.start)
   limit = min(start + proposal.size(), @outcomes.size)
   var end = start + 1
   while end < limit and is_open(@outcomes[end]) { end += 1 }
   Span { start, end }
+}
+
+// Leaves a shortcut at each settled item that it passes, for the next search.
+fn Ledger.first_open_from(edit self, from: Size) -> Size {
+  proved require @remaining is some(span) and span.has(from)
+  claim from <= result < @outcomes.size and is_open(@outcomes[result])
+  claim every position in from..result { not is_open(@outcomes[position]) }
+
+  var position = from, passed = List<Size>()
+  while not is_open(@outcomes[position]) {
+    invariant every settled in passed { from <= settled < position }
+    invariant every before in from..position { not is_open(@outcomes[before]) }
+
+    passed.push(position)
+    position = @shortcuts.get(position) else position + 1
+  }
+
+  for settled in passed {
+    invariant are_safe_shortcuts(@shortcuts, @outcomes)
+
+    prove is_safe_shortcut(settled, position, @outcomes)
+    @shortcuts[settled] = position
+  }
+
+  position
 }
 
 pub fn Ledger.accept(edit self, batch: Span, take outputs: List<Output>) {
