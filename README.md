@@ -77,7 +77,8 @@ These hold for any list and options, whatever your function answers.
 
 **The calls**
 - Your function is never called more often than the budget allows, and `calls` is the true count.
-- Each batch is a run of neighboring items from your list, no larger than `max_batch_size`. With `keep_order`, items are applied in input order.
+- Each batch is a run of neighboring items from your list, no larger than `max_batch_size`.
+- With `keep_order`, items are applied in input order, and a batch is only sent once each item before it has succeeded or been rejected alone.
 - An item that was applied, may have been, or was rejected alone is never submitted again.
 - A run ends, and doesn't panic, as long as your function returns and there's enough memory.
 - A budget of `n * (log2(b) + 2)` is *ample*: it never runs out. Here `n` is the number of items, `b` is the smaller of `n` and `max_batch_size`, and the logarithm is rounded down. That's only a ceiling, and most runs take far fewer calls.
@@ -108,6 +109,6 @@ These hold for any list and options, whatever your function answers.
 ## What's only tested
 - The numbers of calls under Options, with right, wrong and no hints, and how batches shrink and grow.
 - Which items are tried further on, and that those get a run past a long stretch of bad items.
-- That running the `not_applied` items again loses none and applies none twice, when replies can be lost.
+- That running the `not_applied` items again loses none and applies none twice, when replies can be lost. With `keep_order`, none of them comes before an item that was applied.
 - The order of the causes in `failures()`, and the messages that `stop` prints.
 - Lists of five million items, which take the package well under a second.

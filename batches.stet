@@ -149,6 +149,13 @@ pub fn run<Item, Output: Owned, Cause: Owned + Copy>(
     }
   }
 
+  // Nor is any item passed over, since a later run would then apply it out of order.
+  claim before submit(_, batch) {
+    if options.keep_order {
+      every position in 0..batch.start { was_settled<Item, Output, Cause>(position) }
+    }
+  }
+
   // Each call makes progress, so a large enough budget never runs out.
   claim result.calls <= options.ample_budget(items.size)
   claim if result.stop is :out_of_calls { options.max_calls < options.ample_budget(items.size) }

@@ -122,6 +122,14 @@ internal spec fn was_rejected_alone<Item, Output: Owned, Cause: Owned>(position:
   }
 }
 
+// Whether an item was rejected alone, or was in a batch that succeeded.
+spec fn was_settled<Item, Output: Owned, Cause: Owned>(position: Int) -> Bool {
+  was_rejected_alone<Item, Output, Cause>(position)
+    or any submit<Item, Output, Cause>(_, batch) returned answer {
+      batch.has(position) and is_success(batch, answer)
+    }
+}
+
 // Whether the call that has no other after it was rejected for this cause.
 spec fn was_last_rejected_for<Item, Output: Owned, Cause: Owned>(cause: Cause) -> Bool {
   after submit<Item, Output, Cause>(_, _) returned answer {

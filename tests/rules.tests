@@ -134,6 +134,11 @@ fn check_run(count: Size, options: Options, answer_to: fn([Int], Int) -> Answer<
 
   if options.keep_order {
     expect log.filter(may_have_applied).flat_map(call => call.batch).is_sorted()
+
+    // Running the items that weren't applied again keeps the order too.
+    if report.unsettled().not_applied.first() is some(first_left) {
+      expect log.filter(may_have_applied).all(call => call.batch[0] < first_left)
+    }
   }
 
   check_blame(report, options, log)
