@@ -53,7 +53,7 @@ The function may be a closure, wait and use ports. It can't fail, since you'd lo
 |-|-|-|
 | `max_calls` | required | The most times that your function is called. |
 | `keep_order` | required | Whether items have to be applied in input order. If not, a long stretch of bad items can be told from an outage. |
-| `max_batch_size` | none | The most items in a batch. Set it if your service has a limit. |
+| `max_batch_size` | none | The most items in a batch. Set it if your service has a limit, since a run doesn't learn one, and takes several times the calls without it. |
 | `give_up_after` | 20 | How many items in a row have to fail alone for the failures to look general. With `none`, every item is tried. |
 
 When failures look general, a run that keeps the order stops at once. Any other first tries up to eight items spread over the rest of the list, and carries on if one is accepted. If it stops, the items of that streak are unsettled and not failed. If they really are bad, run them again with a larger `give_up_after`, or `none`.
@@ -104,11 +104,11 @@ These hold for any list and options, whatever your function answers.
 ### Where the proofs stop
 - They're checked for Int items, Int results and Text causes, with a function that may answer anything (proved.stet). The same code runs for your types.
 - They take your function's word for what it applied, and are about one run. Equal items at different positions are different items.
-- A shorter outage that's answered with `:rejected` gets its items blamed, and so does one that ends while items further on are being tried. Answer `:unavailable` when you can tell.
+- An outage that's answered with `:rejected` can get good items blamed, and the run may still say `:finished`. That happens if the outage, the list or the budget ends before `give_up_after` items have failed alone, or if the outage ends while items further on are being tried. Answer `:unavailable` when you can tell.
 
 ## What's only tested
 - The numbers of calls under Options, with right, wrong and no hints, and how batches shrink and grow.
 - Which items are tried further on, and that those get a run past a long stretch of bad items.
 - That running the `not_applied` items again loses none and applies none twice, when replies can be lost. With `keep_order`, none of them comes before an item that was applied.
 - The order of the causes in `failures()`, and the messages that `stop` prints.
-- Lists of five million items, which take the package well under a second.
+- That the package's own work grows in proportion to the list. Five million items take it under a second.
