@@ -30,26 +30,14 @@ pub type Ledger<Output: Owned, Cause: Owned> {
   claim every position in @streak {
     position < @outcomes.size and @outcomes[position] is :failed(_)
   }
-  claim are_safe_shortcuts(@shortcuts, @outcomes)
+  claim every from, to in @shortcuts {
+    0 <= from < to <= @outcomes.size
+      and every position in from..to { not is_open(@outcomes[position]) }
+  }
 
 // Only an open item may be submitted.
 pub fn is_open<Output: Owned, Cause: Owned>(outcome: Outcome<Output, Cause>) -> Bool {
   outcome is :unsettled(:not_applied)
-}
-
-spec fn are_safe_shortcuts<Output: Owned, Cause: Owned>(
-  shortcuts: Map<Size, Size>,
-  outcomes: [Outcome<Output, Cause>],
-) -> Bool {
-  every from, to in shortcuts { is_safe_shortcut(from, to, outcomes) }
-}
-
-spec fn is_safe_shortcut<Output: Owned, Cause: Owned>(
-  from: Int,
-  to: Int,
-  outcomes: [Outcome<Output, Cause>],
-) -> Bool {
-  0 <= from < to <= outcomes.size and every position in from..to { not is_open(outcomes[position]) }
 }
 
 pub spec fn Ledger.is_all_open(self, batch: Span) -> Bool {
@@ -96,12 +84,7 @@ fn Ledger.first_open_from(edit self, from: Size) -> Size {
     position = @shortcuts.get(position) else position + 1
   }
 
-  for settled in passed {
-    invariant are_safe_shortcuts(@shortcuts, @outcomes)
-
-    prove is_safe_shortcut(settled, position, @outcomes)
-    @shortcuts[settled] = position
-  }
+  for settled in passed { @shortcuts[settled] = position }
 
   position
 }
