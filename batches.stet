@@ -5,7 +5,7 @@ pub module
 
 part history, report
 
-import ./ledger { Ledger, Span }
+import ./ledger { Bookmark, Ledger, Span }
 import ./planner { Planner, halvings }
 import ./probing
 import ./sizing
@@ -271,7 +271,16 @@ pub fn run<Item, Output: Owned, Cause: Owned + Copy>(
     stop = :general_failure(cause)
   }
 
-  Report { outcomes: ledger.close(excuse_streak: looks_general), calls, stop: stop else :finished }
+  (outcomes, bookmark) = ledger.close(excuse_streak: looks_general)
+  Report {
+    outcomes,
+    calls,
+    total_calls: calls,
+    stop: stop else :finished,
+    bookmark,
+    planner,
+    has_kept_order: options.keep_order,
+  }
 }
 
 // This is the only call of `apply`. The claims of `run` are about the calls of this function, and

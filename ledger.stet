@@ -1,5 +1,7 @@
 // Keeps the outcome of each item, and hands out batches of the items that are still open.
 
+part bookmark
+
 import ./batches { Outcome }
 
 // The positions of a batch's items, from `start` up to but not including `end`.
@@ -197,27 +199,4 @@ pub fn Ledger.failures_in_a_row(self) -> Size { @streak.size }
 pub fn Ledger.last_cause<Output: Owned, Cause: Owned + Copy>(self) -> Cause? {
   :failed(cause) = @outcomes[try @streak.last()] else panic("an item in the streak has failed")
   cause
-}
-
-// Returns the final outcomes. If the current streak is excused, its items are unsettled again.
-pub fn Ledger.close(take self, excuse_streak: Bool) -> List<Outcome<Output, Cause>> {
-  claim result.size == old @outcomes.size
-  claim every position, before in old @outcomes {
-    if excuse_streak and (old @streak).has(position) {
-      before is :failed(_) and is_open(result[position])
-    } else {
-      identical(result[position], before)
-    }
-  }
-
-  claim if excuse_streak and old @streak.size > 0 {
-    any outcome in result { is_open(outcome) }
-  }
-
-  var outcomes = take @outcomes
-  if excuse_streak {
-    for position in @streak { outcomes[position] = :unsettled(:not_applied) }
-  }
-
-  outcomes
 }

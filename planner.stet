@@ -5,7 +5,7 @@ import ./ledger { Span }
 import ./sizing { BatchSize, Sizer }
 
 // The search for the first culprit in a rejected batch.
-type Search {
+data Search {
   // The culprit is somewhere before this position.
   end: Size,
   // The position that the batch function hinted at, if that item is still open.
@@ -19,6 +19,8 @@ pub type Planner {
   // are ignored until halving finds the very item that one pointed at.
   trusts_hints: Bool = true,
 }
+
+Planner is Equal
 
 pub fn Planner.new(max_batch_size: BatchSize) -> Planner {
   Planner { sizer: Sizer.new(max_batch_size) }

@@ -38,16 +38,28 @@ Stop<Cause: Owned + Shown> is Shown {
   }
 }
 
-pub data Report<Output: Owned, Cause: Owned> {
+// How a job stands. A job is a run and the runs that resume it.
+pub type Report<Output: Owned, Cause: Owned> {
   // One for each item, in input order.
-  outcomes: List<Outcome<Output, Cause>>,
-  // How many times the batch function was called.
-  calls: Size,
-  stop: Stop<Cause>,
+  pub readonly outcomes: List<Outcome<Output, Cause>>,
+  // How many times the batch function was called in the latest run, and in the whole job.
+  pub readonly calls: Size,
+  pub readonly total_calls: Int,
+  pub readonly stop: Stop<Cause>,
+  // The rest is what the next run carries on from.
+  bookmark: Bookmark<Cause>,
+  planner: Planner,
+  has_kept_order: Bool,
 }
+  claim @bookmark.fits(@outcomes)
+
+Report is Equal
 
 // The positions of the items that a run never settled, in input order.
 pub data Unsettled { not_applied: List<Int>, maybe_applied: List<Int> }
+
+// Gives up the report for its outcomes, which is how to take results that can't be copied.
+pub fn Report.into_outcomes(take self) -> List<Outcome<Output, Cause>> { take @outcomes }
 
 // Returns the position and the result of each item that succeeded, in input order.
 pub fn Report.results<Output: Owned + Copy, Cause: Owned>(self) -> List<(Int, Output)> {

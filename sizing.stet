@@ -13,6 +13,8 @@ pub type Sizer {
   pub readonly accepted_since_failure: Size = 0,
 }
 
+Sizer is Equal
+
 // Until something fails, batches are as large as they may be.
 pub fn Sizer.new(max_size: BatchSize) -> Sizer { Sizer { max_size, typical_gap: max_size } }
 

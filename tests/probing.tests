@@ -31,7 +31,8 @@ test "an outage takes eight more calls, spread over the list, and nothing is bla
   run = import_rejecting(820, any_order, _ => true)
   expect run.submitted
     == in_order.submitted + [[819], [719], [619], [519], [419], [319], [219], [119]]
-  expect run.report == batches.Report { ..in_order.report, calls: in_order.report.calls + 8 }
+  expect run.report.outcomes == in_order.report.outcomes and run.report.stop == in_order.report.stop
+  expect run.report.calls == in_order.report.calls + 8
 }
 
 test "nothing is blamed if the budget ends among the probes" {

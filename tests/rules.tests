@@ -122,6 +122,7 @@ fn check_run(count: Size, options: Options, answer_to: fn([Int], Int) -> Answer<
 
   expect reason_to_stop(count, options, log) == report.stop
   expect report.calls == log.size and log.size <= options.max_calls
+  expect report.total_calls == log.size
   expect log.size <= ample_budget(count, options.max_batch_size)
   if report.stop is not :finished {
     expect report.outcomes.any(outcome => outcome is :unsettled(_))

@@ -1,23 +1,34 @@
-import batches { Outcome, Report, ResultCount, Stop, Unsettled }
-import ./importer { positions }
+import ./tests/importer { positions }
 
 type Problem = duplicate | too_long
 
-test "a report lists the results, the failures by cause and the unsettled items" {
-  report = Report<Text, Problem> {
-    outcomes: [
-      :failed(:too_long),
-      :succeeded("b"),
-      :failed(:duplicate),
-      :unsettled(:not_applied),
-      :failed(:too_long),
-      :succeeded("a"),
-      :unsettled(:maybe_applied),
-      :unsettled(:not_applied),
-    ],
-    calls: 9,
+// The streak and the planner play no part in the lists.
+fn report_of<Output: Owned>(
+  take outcomes: List<Outcome<Output, Problem>>,
+) -> Report<Output, Problem> {
+  (_, bookmark) = Ledger<Output, Problem>.new(outcomes.size).close(excuse_streak: false)
+  Report {
+    outcomes,
+    calls: 0,
+    total_calls: 0,
     stop: :out_of_calls,
+    bookmark,
+    planner: Planner.new(1),
+    has_kept_order: false,
   }
+}
+
+test "a report lists the results, the failures by cause and the unsettled items" {
+  report = report_of<Text>([
+    :failed(:too_long),
+    :succeeded("b"),
+    :failed(:duplicate),
+    :unsettled(:not_applied),
+    :failed(:too_long),
+    :succeeded("a"),
+    :unsettled(:maybe_applied),
+    :unsettled(:not_applied),
+  ])
 
   expect report.results() == [(1, "b"), (5, "a")]
   expect report.failures().into_list() == [(:too_long, [0, 4]), (:duplicate, [2])]
@@ -25,7 +36,7 @@ test "a report lists the results, the failures by cause and the unsettled items"
 }
 
 test "the lists hold each item once, in input order" (outcomes: List<Outcome<u8, Problem>>) {
-  report = Report { outcomes, calls: 0, stop: :finished }
+  report = report_of(outcomes)
   var lists = report.failures().values()
   expect lists.map(group => group[0]).is_sorted()
 

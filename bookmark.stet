@@ -1,0 +1,93 @@
+// Closes a ledger at the end of a run, in a way that lets the next run open it again.
+
+part of ledger
+
+// What a closed ledger knew besides its outcomes, which go to the caller.
+pub type Bookmark<Cause: Owned> {
+  pub readonly streak: List<Size>,
+  // The cause of each item in the streak, if that was excused. Otherwise the outcomes have them.
+  pub readonly excused: Map<Size, Cause>,
+  // These two spare each run of a job a walk over the whole list. No open item is outside `bounds`.
+  bounds: Span?,
+  shortcuts: Map<Size, Size>,
+}
+
+Bookmark<Cause: Owned + Equal> is Equal {
+  fn equals(self, other: Self) -> Bool { @streak == other.streak and @excused == other.excused }
+}
+
+// The outcome that the ledger had for an item, before any streak was excused.
+pub spec fn Bookmark.recorded<Cause: Owned, Output: Owned>(
+  self,
+  position: Int,
+  outcome: Outcome<Output, Cause>,
+) -> Outcome<Output, Cause> {
+  if @excused.get(position) is some(cause) { :failed(cause) } else { outcome }
+}
+
+// Whether a ledger can be made from this bookmark and these outcomes.
+pub spec fn Bookmark.fits<Cause: Owned, Output: Owned>(
+  self,
+  outcomes: [Outcome<Output, Cause>],
+) -> Bool {
+  fits_streak = every position in @streak {
+    position < outcomes.size and (@excused.has(position) or outcomes[position] is :failed(_))
+  }
+
+  fits_excused = every position, _ in @excused {
+    position < outcomes.size and is_open(outcomes[position]) and @streak.has(position)
+  }
+
+  fits_bounds = (if @bounds is some(span) { span.end <= outcomes.size })
+    and every position, outcome in outcomes {
+      if is_open(outcome) and not @excused.has(position) {
+        @bounds is some(span) and span.has(position)
+      }
+    }
+
+  fits_shortcuts = every from, to in @shortcuts {
+    from < to <= outcomes.size
+      and every position in from..to { @excused.has(position) or not is_open(outcomes[position]) }
+  }
+
+  fits_streak and fits_excused and fits_bounds and fits_shortcuts
+}
+
+// Returns the final outcomes. If the current streak is excused, its items are unsettled again.
+pub fn Ledger.close(
+  take self,
+  excuse_streak: Bool,
+) -> (List<Outcome<Output, Cause>>, Bookmark<Cause>) {
+  claim result.0.size == old @outcomes.size
+  claim every position, before in old @outcomes {
+    if excuse_streak and (old @streak).has(position) {
+      before is :failed(_) and is_open(result.0[position])
+    } else {
+      identical(result.0[position], before)
+    }
+  }
+
+  claim if excuse_streak and old @streak.size > 0 {
+    any outcome in result.0 { is_open(outcome) }
+  }
+
+  // Nothing is forgotten.
+  claim result.1.fits(result.0) and result.1.streak == old @streak
+  claim every position, before in old @outcomes {
+    identical(result.1.recorded(position, result.0[position]), before)
+  }
+
+  var outcomes = take @outcomes, excused = Map<Size, Cause>()
+  if excuse_streak {
+    for position in @streak {
+      if replace(edit outcomes[position], :unsettled(:not_applied)) is :failed(cause) {
+        excused[position] = cause
+      }
+    }
+  }
+
+  (
+    outcomes,
+    Bookmark { streak: take @streak, excused, bounds: @remaining, shortcuts: take @shortcuts },
+  )
+}
