@@ -3,9 +3,9 @@
 
 pub module
 
-part history, report
+part history, report, running
 
-import ./ledger { Bookmark, Ledger, Span }
+import ./ledger { Bookmark, Ledger, Span, count_succeeded, is_open }
 import ./planner { Planner, halvings }
 import ./probing
 import ./sizing
@@ -116,23 +116,38 @@ pub fn run<Item, Output: Owned, Cause: Owned + Copy>(
   claim every position, outcome in result.outcomes {
     (outcome is :failed(_))
       == (was_rejected_alone<Item, Output, Cause>(position)
-        and not (is_in_streak<Item, Output, Cause>(position)
-          and has_long_streak<Item, Output, Cause>(items.size, options, extra: 0)))
+        and not (is_in_streak<Item, Output, Cause>(position, carried: [])
+          and has_long_streak<Item, Output, Cause>(items.size, options, extra: 0, carried: [])))
   }
 
   // The run gives up as soon as its probes have failed too, or there's nothing left to probe.
   claim before submit(_, _) {
-    not has_long_streak<Item, Output, Cause>(items.size, options, extra: options.probes())
+    not has_long_streak<Item, Output, Cause>(
+      items.size,
+      options,
+      extra: options.probes(),
+      carried: [],
+    )
   }
 
-  claim if has_long_streak<Item, Output, Cause>(items.size, options, extra: options.probes()) {
+  claim if has_long_streak<Item, Output, Cause>(
+    items.size,
+    options,
+    extra: options.probes(),
+    carried: [],
+  ) {
     result.stop is :general_failure(_)
   }
 
   claim if result.stop is :general_failure(cause) {
     was_last_rejected_for<Item, Output, Cause>(cause)
-      and has_long_streak<Item, Output, Cause>(items.size, options, extra: 0)
-      and (has_long_streak<Item, Output, Cause>(items.size, options, extra: options.probes())
+      and has_long_streak<Item, Output, Cause>(items.size, options, extra: 0, carried: [])
+      and (has_long_streak<Item, Output, Cause>(
+        items.size,
+        options,
+        extra: options.probes(),
+        carried: [],
+      )
         or every position, outcome in result.outcomes {
           outcome is :succeeded(_) or was_rejected_alone<Item, Output, Cause>(position)
         })
@@ -161,212 +176,7 @@ pub fn run<Item, Output: Owned, Cause: Owned + Copy>(
   claim if result.stop is :out_of_calls { options.max_calls < options.ample_budget(items.size) }
   claim terminates
 
-  var ledger = Ledger<Output, Cause>.new(items.size)
-  var planner = Planner.new(options.first_batch_size(items.size))
-  var calls = 0, stop: Stop<Cause>? = none
-
-  while stop is none and ledger.remaining is some(remaining) {
-    decreases options.max_calls - calls + if stop is none { 1 } else { 0 }
-    invariant calls == submit.calls.size and calls <= options.max_calls
-
-    // The reason to stop is true, and it says whether any item is in doubt.
-    invariant stop is not some(:finished | :general_failure(_))
-      and if stop is some(:out_of_calls) { calls == options.max_calls }
-    invariant if stop is some(:out_of_calls | :unavailable(_)) { ledger.remaining is not none }
-    invariant agrees_with_answers<Item, Output, Cause>(stop else :finished)
-    invariant (stop is some(:unknown(_) | :wrong_result_count(_)))
-      == any outcome in ledger.outcomes { outcome is :unsettled(:maybe_applied) }
-
-    // The ledger agrees with the calls so far.
-    invariant ledger.outcomes.size == items.size
-      and has_every_acceptance<Item, Output, Cause>(ledger.outcomes)
-      and every position, outcome in ledger.outcomes {
-        is_borne_out<Item, Output, Cause>(position, outcome)
-      }
-
-    invariant every position, outcome in ledger.outcomes {
-      (outcome is :failed(_)) == was_rejected_alone<Item, Output, Cause>(position)
-    }
-
-    // So does its streak, and only the last call can have made that long enough to give up.
-    invariant ledger.has_distinct_streak()
-    invariant every position in 0..items.size {
-      ledger.streak.has(position) == is_in_streak<Item, Output, Cause>(position)
-    }
-
-    invariant if stop is not none { options.next_move(ledger.streak.size) is not :give_up }
-    invariant if stop is none and options.next_move(ledger.streak.size) is not :carry_on {
-      ledger.streak.last() is some(position)
-        and ledger.outcomes[position] is :failed(cause)
-        and was_last_rejected_for<Item, Output, Cause>(cause)
-    }
-
-    // What may have been applied is never open again.
-    invariant every submit<Item, Output, Cause>(_, earlier) returned answer {
-      if may_have_applied(answer) {
-        earlier.end <= items.size and every position in earlier.start..earlier.end {
-          ledger.outcomes[position] is :succeeded(_) | :unsettled(:maybe_applied)
-        }
-      }
-    }
-
-    // If the order is kept, it's before all that's open.
-    invariant if options.keep_order and ledger.remaining is some(span) {
-      every submit<Item, Output, Cause>(_, earlier) returned answer {
-        if may_have_applied(answer) { earlier.end <= span.start }
-      }
-    }
-
-    invariant planner.max_size() == options.first_batch_size(items.size)
-      and if ledger.remaining is some(span) { planner.keeps_to_max_size(span.start) }
-
-    // The planner only counts settled items, so its count can't overflow.
-    invariant if stop is none {
-      planner.accepted_since_failure() + ledger.open_count() <= items.size
-    }
-
-    // What's left of an ample budget is enough for the open items.
-    invariant calls <= options.ample_budget(items.size)
-    invariant if stop is none {
-      calls + most_calls_left(ledger, planner) <= options.ample_budget(items.size)
-    }
-
-    invariant if stop is some(:out_of_calls) { calls < options.ample_budget(items.size) }
-
-    prove streak_length<Item, Output, Cause>(items.size)
-      == range_list(0, items.size).count(position => ledger.streak.has(position))
-
-    proposal = match options.next_move(ledger.failures_in_a_row()) {
-      :carry_on => planner.propose(remaining)
-      :probe(number) => probing.propose(remaining, number)
-      :give_up => break
-    }
-
-    if calls == options.max_calls {
-      stop = :out_of_calls
-    } else {
-      batch = ledger.open_batch(proposal)
-
-      // Only a probe is taken from further on.
-      prove batch.start == remaining.start or (batch.size() == 1 and not options.keep_order)
-
-      // If two spans overlap, one of them has the other's start.
-      prove every submit<Item, Output, Cause>(_, earlier) returned answer {
-        if may_have_applied(answer) {
-          not batch.has(earlier.start) and not earlier.has(batch.start)
-        }
-      }
-
-      calls += 1
-      stop = record(edit ledger, edit planner, batch, submit(items, batch, apply))
-    }
-  }
-
-  prove streak_length<Item, Output, Cause>(items.size)
-    == range_list(0, items.size).count(position => ledger.streak.has(position))
-
-  // A long streak is excused even if something else stopped the run before its probes were done.
-  looks_general = options.next_move(ledger.failures_in_a_row()) is not :carry_on
-  if stop is none and looks_general and ledger.last_cause() is some(cause) {
-    stop = :general_failure(cause)
-  }
-
-  (outcomes, bookmark) = ledger.close(excuse_streak: looks_general)
-  Report {
-    outcomes,
-    calls,
-    total_calls: calls,
-    stop: stop else :finished,
-    bookmark,
-    planner,
-    has_kept_order: options.keep_order,
-  }
-}
-
-// This is the only call of `apply`. The claims of `run` are about the calls of this function, and
-// proved.stet ties those to the calls of `apply`.
-internal fn submit<Item, Output: Owned, Cause: Owned>(
-  items: [Item],
-  batch: Span,
-  apply: fn([Item]) -> Answer<Output, Cause>,
-) -> Answer<Output, Cause> {
-  apply(items[batch.start..batch.end])
-}
-
-// Acts on the answer to a batch, and returns the reason to stop if there is one.
-fn record<Output: Owned, Cause: Owned>(
-  edit ledger: Ledger<Output, Cause>,
-  edit planner: Planner,
-  batch: Span,
-  take answer: Answer<Output, Cause>,
-) -> Stop<Cause>? {
-  proved require ledger.is_all_open(batch)
-  proved require batch.size() == 1
-    or (ledger.remaining is some(span) and batch.start == span.start and planner.allows(batch))
-  proved require ledger.remaining is some(span) and planner.keeps_to_max_size(span.start)
-
-  claim (result is not none) == ends_run(batch, old answer)
-  claim if result is some(stop) { reports(stop, batch, old answer) }
-
-  claim ledger.outcomes.size == old ledger.outcomes.size
-  claim every position, outcome in ledger.outcomes {
-    if batch.has(position) {
-      follows_from(outcome, position, batch, old answer)
-    } else {
-      identical(outcome, (old ledger.outcomes)[position])
-    }
-  }
-
-  claim if ledger.remaining is some(span) {
-    (old ledger.remaining) is some(before)
-      and before.start <= span.start
-      and if may_have_applied(old answer) and batch.start == before.start {
-        batch.end <= span.start
-      }
-  }
-
-  claim if (old ledger).has_distinct_streak() { ledger.has_distinct_streak() }
-  claim if is_success(batch, old answer) {
-    ledger.streak.is_empty()
-  } else if is_lone_rejection(batch, old answer) {
-    ledger.streak == old ledger.streak + [batch.start]
-  } else {
-    ledger.streak == old ledger.streak
-  }
-
-  claim planner.max_size() == (old planner).max_size()
-  claim if ledger.remaining is some(span) { planner.keeps_to_max_size(span.start) }
-  claim if result is none {
-    most_calls_left(ledger, planner) < most_calls_left(old ledger, old planner)
-      and planner.accepted_since_failure() + ledger.open_count()
-        <= (old planner).accepted_since_failure() + (old ledger).open_count()
-  }
-
-  match take answer {
-    :accepted(outputs) => {
-      if outputs.size != batch.size() {
-        // No result can be matched to its item, and yet the items mustn't be submitted again.
-        ledger.mark_maybe_applied(batch)
-        return :wrong_result_count(ResultCount { expected: batch.size(), returned: outputs.size })
-      }
-
-      ledger.accept(batch, outputs)
-      planner.note_accepted(batch)
-    }
-    :rejected(cause) => {
-      ledger.reject(batch, cause)
-      planner.note_rejected(batch, hint: none)
-    }
-    :rejected_at(hint, cause) => {
-      ledger.reject(batch, cause)
-      planner.note_rejected(batch, hint)
-    }
-    :unavailable(cause) => return :unavailable(cause)
-    :unknown(cause) => {
-      ledger.mark_maybe_applied(batch)
-      return :unknown(cause)
-    }
-  }
-
-  none
+  ledger = Ledger<Output, Cause>.new(items.size)
+  planner = Planner.new(options.first_batch_size(items.size))
+  carry_on(items, ledger, planner, earlier_calls: 0, options, apply)
 }

@@ -138,16 +138,30 @@ spec fn was_last_rejected_for<Item, Output: Owned, Cause: Owned>(cause: Cause) -
   }
 }
 
-// Whether an item was rejected alone, and that came after every batch that succeeded.
-internal spec fn is_in_streak<Item, Output: Owned, Cause: Owned>(position: Int) -> Bool {
-  was_rejected_alone<Item, Output, Cause>(position)
+// Whether an item was rejected alone, and that came after every batch that succeeded. `carried` is
+// the streak that the run began with.
+internal spec fn is_in_streak<Item, Output: Owned, Cause: Owned>(
+  position: Int,
+  carried: [Int],
+) -> Bool {
+  is_new = was_rejected_alone<Item, Output, Cause>(position)
     and after submit<Item, Output, Cause>(_, batch) returned answer {
       if is_success(batch, answer) { was_rejected_alone<Item, Output, Cause>(position) }
     }
+
+  is_carried = carried.has(position)
+    and every submit<Item, Output, Cause>(_, batch) returned answer {
+      not is_success(batch, answer)
+    }
+
+  is_new or is_carried
 }
 
-internal spec fn streak_length<Item, Output: Owned, Cause: Owned>(item_count: Int) -> Int {
-  range_list(0, item_count).count(position => is_in_streak<Item, Output, Cause>(position))
+internal spec fn streak_length<Item, Output: Owned, Cause: Owned>(
+  item_count: Int,
+  carried: [Int],
+) -> Int {
+  range_list(0, item_count).count(position => is_in_streak<Item, Output, Cause>(position, carried))
 }
 
 // Whether the streak looks general, with `extra` failures to spare.
@@ -155,9 +169,10 @@ spec fn has_long_streak<Item, Output: Owned, Cause: Owned>(
   item_count: Int,
   options: Options,
   extra: Int,
+  carried: [Int],
 ) -> Bool {
   options.give_up_after is some(limit)
-    and streak_length<Item, Output, Cause>(item_count) >= limit + extra
+    and streak_length<Item, Output, Cause>(item_count, carried) >= limit + extra
 }
 
 // How many items README.md says are tried before a run gives up.

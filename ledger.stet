@@ -49,6 +49,12 @@ pub spec fn Ledger.is_all_open(self, batch: Span) -> Bool {
 
 pub spec fn Ledger.open_count(self) -> Int { @outcomes.count(outcome => is_open(outcome)) }
 
+pub spec fn count_succeeded<Output: Owned, Cause: Owned>(
+  outcomes: [Outcome<Output, Cause>],
+) -> Int {
+  outcomes.count(outcome => outcome is :succeeded(_))
+}
+
 pub fn Ledger.new(item_count: Size) -> Ledger<Output, Cause> {
   claim result.outcomes.size == item_count and every outcome in result.outcomes { is_open(outcome) }
 
@@ -95,6 +101,7 @@ pub fn Ledger.accept(edit self, batch: Span, take outputs: List<Output>) {
   proved require @is_all_open(batch) and outputs.size == batch.size()
   claim @outcomes.size == old @outcomes.size and @streak.is_empty()
   claim @open_count() == (old self).open_count() - batch.size()
+  claim count_succeeded(@outcomes) == count_succeeded(old @outcomes) + batch.size()
   claim every position, outcome in @outcomes {
     if batch.has(position) {
       outcome is :succeeded(output) and identical(output, (old outputs)[position - batch.start])
@@ -105,6 +112,7 @@ pub fn Ledger.accept(edit self, batch: Span, take outputs: List<Output>) {
 
   for offset, output in take outputs {
     invariant @outcomes.count(outcome => is_open(outcome)) == (old self).open_count() - offset
+    invariant count_succeeded(@outcomes) == count_succeeded(old @outcomes) + offset
 
     @outcomes[batch.start + offset] = :succeeded(output)
   }

@@ -28,7 +28,7 @@ pub fn Planner.new(max_batch_size: BatchSize) -> Planner {
 
 pub fn Planner.propose(self, remaining: Span) -> Span {
   claim result.start == remaining.start and @allows(result)
-  claim if @keeps_to_max_size(remaining.start) { result.size() <= @max_size() }
+  claim result.size() <= @max_size()
 
   size = @size_from(remaining.start)
   Span { start: remaining.start, end: min(remaining.start + size, remaining.end) }
@@ -37,11 +37,16 @@ pub fn Planner.propose(self, remaining: Span) -> Span {
 fn Planner.size_from(self, start: Size) -> BatchSize {
   search = @search else return @sizer.size()
 
-  // The items before the suspect go first, and then the suspect alone.
-  if @trusts_hints and search.suspect is some(suspect) { return max(suspect - start, 1) }
+  size = if @trusts_hints and search.suspect is some(suspect) {
+    // The items before the suspect go first, and then the suspect alone.
+    suspect - start
+  } else {
+    // If this half is accepted, the culprit is in the other, which is halved without being tried.
+    (search.end - start) / 2
+  }
 
-  // If this half is accepted, the culprit is in the other, which is halved without being tried.
-  max((search.end - start) / 2, 1)
+  // The search may have begun in a run that allowed larger batches.
+  size.clamp(1, @sizer.max_size)
 }
 
 pub fn Planner.note_accepted(edit self, batch: Span) {
@@ -92,11 +97,6 @@ fn Planner.end_search(edit self) {
 pub spec fn Planner.accepted_since_failure(self) -> Int { @sizer.accepted_since_failure }
 
 pub spec fn Planner.max_size(self) -> Int { @sizer.max_size }
-
-// Whether a batch that's proposed from `start` or later has at most `max_size` items.
-pub spec fn Planner.keeps_to_max_size(self, start: Int) -> Bool {
-  if @search is some(search) { search.end - start <= @max_size() }
-}
 
 // The most calls that it can take to settle the item at `start`. Each rejection halves the batch,
 // except for the first whose hint is followed.

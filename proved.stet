@@ -121,7 +121,7 @@ pub fn run_gets_good_items_through(
   }
 
   prove if rejects_just(bad) {
-    batches.streak_length<Int, Int, Text>(items.size)
+    batches.streak_length<Int, Int, Text>(items.size, carried: [])
       <= range_list(0, items.size).count(position => bad.has(items[position]))
   }
 
@@ -160,13 +160,13 @@ pub fn run_blames_nothing_for_an_outage(items: [Int], options: Options) -> Repor
   prove is_each_submit_a_call(items)
   prove if rejects_everything() {
     every position in 0..items.size {
-      batches.is_in_streak<Int, Int, Text>(position)
+      batches.is_in_streak<Int, Int, Text>(position, carried: [])
         == batches.was_rejected_alone<Int, Int, Text>(position)
     }
   }
 
   prove if rejects_everything() and report.stop is :finished {
-    batches.streak_length<Int, Int, Text>(items.size) == items.size
+    batches.streak_length<Int, Int, Text>(items.size, carried: []) == items.size
   }
 
   report

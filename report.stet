@@ -52,8 +52,14 @@ pub type Report<Output: Owned, Cause: Owned> {
   has_kept_order: Bool,
 }
   claim @bookmark.fits(@outcomes)
+  claim @planner.accepted_since_failure() <= count_succeeded(@outcomes)
 
 Report is Equal
+
+// An item's outcome, except that one in an excused streak still has the failure that it was given.
+internal spec fn Report.recorded(self, position: Int) -> Outcome<Output, Cause> {
+  @bookmark.recorded(position, @outcomes[position])
+}
 
 // The positions of the items that a run never settled, in input order.
 pub data Unsettled { not_applied: List<Int>, maybe_applied: List<Int> }
