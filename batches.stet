@@ -3,7 +3,7 @@
 
 pub module
 
-part history, report, running
+part history, report, resuming, running
 
 import ./ledger { Bookmark, Ledger, Span, count_succeeded, is_open }
 import ./planner { Planner, halvings }

@@ -91,3 +91,19 @@ pub fn Ledger.close(
     Bookmark { streak: take @streak, excused, bounds: @remaining, shortcuts: take @shortcuts },
   )
 }
+
+// Undoes `close`.
+pub fn Ledger.reopen(
+  take outcomes: List<Outcome<Output, Cause>>,
+  take bookmark: Bookmark<Cause>,
+) -> Ledger<Output, Cause> {
+  proved require bookmark.fits(outcomes)
+  claim result.outcomes.size == old outcomes.size and result.streak == old bookmark.streak
+  claim every position, outcome in result.outcomes {
+    identical(outcome, (old bookmark).recorded(position, (old outcomes)[position]))
+  }
+
+  Bookmark { streak, excused, bounds, shortcuts } = take bookmark
+  for position, cause in take excused { outcomes[position] = :failed(cause) }
+  Ledger { remaining: trimmed(bounds, outcomes), outcomes, streak, shortcuts }
+}

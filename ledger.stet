@@ -60,8 +60,12 @@ pub fn Ledger.new(item_count: Size) -> Ledger<Output, Cause> {
 
   Ledger {
     outcomes: List.filled_by(item_count, _ => :unsettled(:not_applied)),
-    remaining: if item_count > 0 { Span { start: 0, end: item_count } } else { none },
+    remaining: whole_list(item_count),
   }
+}
+
+fn whole_list(item_count: Size) -> Span? {
+  if item_count > 0 { Span { start: 0, end: item_count } } else { none }
 }
 
 // Returns a batch of open items that's no larger than the proposal, and as near to it as possible.
@@ -144,6 +148,26 @@ pub fn Ledger.mark_maybe_applied(edit self, batch: Span) {
 
   for position in batch.start..batch.end { @outcomes[position] = :unsettled(:maybe_applied) }
   @remaining = trimmed(@remaining, @outcomes)
+}
+
+// Ends the streak, and leaves its items blamed for good.
+pub fn Ledger.confirm_streak(edit self) { @streak.clear() }
+
+// Ends the streak, and opens its items again.
+pub fn Ledger.retry_streak(edit self) {
+  claim @outcomes.size == old @outcomes.size and @streak.is_empty()
+  claim every position, outcome in @outcomes {
+    if (old @streak).has(position) {
+      is_open(outcome)
+    } else {
+      identical(outcome, (old @outcomes)[position])
+    }
+  }
+
+  for position in @streak { @outcomes[position] = :unsettled(:not_applied) }
+  @streak.clear()
+  @shortcuts.clear()
+  @remaining = trimmed(whole_list(@outcomes.size), @outcomes)
 }
 
 // Drops the items that aren't open from both ends of a span.

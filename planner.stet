@@ -26,6 +26,8 @@ pub fn Planner.new(max_batch_size: BatchSize) -> Planner {
   Planner { sizer: Sizer.new(max_batch_size) }
 }
 
+pub fn Planner.set_max_size(edit self, max_size: BatchSize) { @sizer.set_max_size(max_size) }
+
 pub fn Planner.propose(self, remaining: Span) -> Span {
   claim result.start == remaining.start and @allows(result)
   claim result.size() <= @max_size()

@@ -18,6 +18,8 @@ Sizer is Equal
 // Until something fails, batches are as large as they may be.
 pub fn Sizer.new(max_size: BatchSize) -> Sizer { Sizer { max_size, typical_gap: max_size } }
 
+pub fn Sizer.set_max_size(edit self, max_size: BatchSize) { @max_size = max_size }
+
 // Once the good items outlast the typical gap, each accepted batch doubles the next.
 pub fn Sizer.size(self) -> BatchSize { min(max(@typical_gap, @accepted_since_failure), @max_size) }
 

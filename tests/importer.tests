@@ -29,15 +29,24 @@ pub fn import_with(
   Import { report, submitted }
 }
 
+// Afterward, `submitted` has just this run's batches.
+pub fn Import.resume(edit self, options: Options, answer: fn([Int]) -> Answer<Int, Text>) {
+  @submitted.clear()
+  batches.resume(positions(@report.outcomes.size), edit @report, options, batch => {
+    @submitted.push(copy batch)
+    answer(batch)
+  })
+}
+
 // An item's result is ten times the item.
 pub fn accept(batch: [Int]) -> Answer<Int, Text> { :accepted(batch.map(item => item * 10)) }
 
+pub fn reject_if_any(batch: [Int], is_bad: fn(Int) -> Bool) -> Answer<Int, Text> {
+  if batch.any(is_bad) { :rejected("bad") } else { accept(batch) }
+}
+
 pub fn import_rejecting(count: Size, options: Options, is_bad: fn(Int) -> Bool) -> Import {
-  import_with(count, options, batch => if batch.any(is_bad) {
-    :rejected("bad")
-  } else {
-    accept(batch)
-  })
+  import_with(count, options, batch => reject_if_any(batch, is_bad))
 }
 
 // Whether the run finished with just the bad items failed, and the right result for each other one.

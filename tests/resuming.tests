@@ -1,0 +1,133 @@
+import batches { Answer, Mismatch, Options }
+import ./importer { accept, import_rejecting, import_with, plenty, positions, reject_if_any }
+
+const singly = Options { ..plenty, max_batch_size: 1 }
+
+fn refuse(batch: [Int]) -> Answer<Int, Text> { :rejected("refused {batch[0]}") }
+
+test "a job goes on from the batch that was unavailable, and then has nothing to do" {
+  options = Options { ..plenty, max_batch_size: 4 }
+  var job = import_with(10, options, batch => if batch.has(4) {
+    :unavailable("down")
+  } else {
+    accept(batch)
+  })
+
+  job.resume(options, accept)
+  expect job.submitted == [[4, 5, 6, 7], [8, 9]] and job.isolated(_ => false)
+  expect job.report.calls == 2 and job.report.total_calls == 4
+
+  job.resume(options, accept)
+  expect job.submitted.is_empty() and job.isolated(_ => false)
+  expect job.report.calls == 0 and job.report.total_calls == 4
+}
+
+test "a finished job keeps its outcomes, even if its last streak would now look general" {
+  var job = import_rejecting(6, plenty, item => item >= 3)
+  job.resume(
+    Options { max_calls: each(0, 9), keep_order: each(true, false), give_up_after: 1 },
+    accept,
+  )
+  expect job.submitted.is_empty() and job.isolated(item => item >= 3)
+}
+
+test "a streak carries over, and starts from nothing after a general failure" {
+  options = Options { ..singly, max_calls: 2, give_up_after: 3 }
+  var job = import_rejecting(6, options, _ => true)
+  expect job.report.failures().into_list() == [("bad", [0, 1])]
+
+  job.resume(options, refuse)
+  expect job.submitted == [[2]] and job.report.stop == :general_failure("refused 2")
+  expect job.report.unsettled().not_applied == positions(6)
+
+  job.resume(Options { ..options, max_calls: 100 }, accept)
+  expect job.submitted == [[0], [1], [2], [3], [4], [5]] and job.isolated(_ => false)
+  expect job.report.total_calls == 9
+}
+
+test "ten short runs blame nothing for an outage that they've noticed" {
+  options = Options { max_calls: 30, keep_order: each(true, false) }
+  var job = import_with(10_000, options, refuse)
+  for _ in 1..10 {
+    job.resume(options, refuse)
+    expect job.report.failures().is_empty()
+  }
+
+  expect job.report.stop is :general_failure(_)
+}
+
+test "an excused streak is blamed, and not sent again, once an item further on is accepted" {
+  options = Options { ..singly, keep_order: false, give_up_after: 2 }
+  var job = import_with(6, Options { ..options, max_calls: 2 }, refuse)
+  expect job.report.unsettled().not_applied == positions(6) and job.report.stop is :out_of_calls
+
+  before = copy job.report
+  expect batches.resume(
+    positions(5),
+    edit job.report,
+    options,
+    _ => panic("no call is made"),
+  ) fails :wrong_item_count(Mismatch { expected: 6, given: 5 })
+  expect job.resume(Options { ..options, keep_order: true }, accept) fails :order_not_kept
+  expect job.submitted.is_empty() and job.report == before
+
+  job.resume(options, batch => reject_if_any(batch, item => item < 2))
+  expect job.submitted == [[5], [2], [3], [4]] and job.report.stop is :finished
+  expect job.report.failures().into_list() == [("refused 0", [0]), ("refused 1", [1])]
+}
+
+test "the order can be given up, but not taken up again" {
+  var job = import_with(6, Options { ..singly, max_calls: 1 }, accept)
+  job.resume(Options { ..singly, max_calls: each(0, 1, 9), keep_order: false }, accept)
+  expect job.resume(singly, accept) fails :order_not_kept
+}
+
+fn is_in_stretch(item: Int) -> Bool { 100 <= item < 125 }
+
+test "a job that gave up on a bad stretch gets past it once it never gives up" {
+  options = Options { ..plenty, max_batch_size: 1000 }
+  var job = import_rejecting(10_000, options, is_in_stretch)
+  expect job.report.stop is :general_failure(_) and job.report.results().size == 100
+
+  job.resume(
+    Options { ..options, give_up_after: none },
+    batch => reject_if_any(batch, is_in_stretch),
+  )
+  expect job.isolated(is_in_stretch) and job.submitted.all(batch => batch[0] >= 100)
+}
+
+test "a smaller limit on batches holds for the search that's under way" {
+  var job = import_with(
+    1000,
+    Options { ..plenty, max_calls: 1 },
+    _ => each(:rejected("bad"), :rejected_at(999, "bad")),
+  )
+  expect job.submitted == [positions(1000)]
+
+  job.resume(
+    Options { ..plenty, max_batch_size: 10 },
+    batch => reject_if_any(batch, item => item == 999),
+  )
+  expect job.submitted.all(batch => batch.size <= 10) and job.isolated(item => item == 999)
+}
+
+test "under a larger limit, batches grow from the size that they had reached" {
+  var job = import_with(32, Options { ..plenty, max_calls: 1, max_batch_size: 4 }, accept)
+  job.resume(plenty, accept)
+  expect job.submitted.map(batch => batch.size) == [4, 8, 16]
+}
+
+test "a streak that now looks general stops the run without a call" {
+  var job = import_with(6, Options { ..singly, max_calls: 3 }, refuse)
+  job.resume(Options { ..singly, max_calls: each(0, 9), give_up_after: each(2, 3) }, accept)
+  expect job.submitted.is_empty() and job.report.stop == :general_failure("refused 2")
+  expect job.report.unsettled().not_applied == positions(6)
+}
+
+test "an excused streak that no longer looks general is blamed without being sent again" {
+  options = Options { ..singly, keep_order: false, max_calls: 2, give_up_after: 2 }
+  var job = import_rejecting(6, options, _ => true)
+  job.resume(Options { ..options, max_calls: each(0, 9), give_up_after: each(none, 3) }, accept)
+  expect job.report.failures().into_list() == [("bad", [0, 1])]
+  expect job.submitted.all(batch => batch[0] >= 2)
+}
