@@ -7,13 +7,16 @@ pub type Bookmark<Cause: Owned> {
   pub readonly streak: List<Size>,
   // The cause of each item in the streak, if that was excused. Otherwise the outcomes have them.
   pub readonly excused: Map<Size, Cause>,
+  pub readonly in_doubt: Span?,
   // These two spare each run of a job a walk over the whole list. No open item is outside `bounds`.
   bounds: Span?,
   shortcuts: Map<Size, Size>,
 }
 
 Bookmark<Cause: Owned + Equal> is Equal {
-  fn equals(self, other: Self) -> Bool { @streak == other.streak and @excused == other.excused }
+  fn equals(self, other: Self) -> Bool {
+    @streak == other.streak and @excused == other.excused and @in_doubt == other.in_doubt
+  }
 }
 
 // The outcome that the ledger had for an item, before any streak was excused.
@@ -50,7 +53,11 @@ pub spec fn Bookmark.fits<Cause: Owned, Output: Owned>(
       and every position in from..to { @excused.has(position) or not is_open(outcomes[position]) }
   }
 
-  fits_streak and fits_excused and fits_bounds and fits_shortcuts
+  fits_streak
+    and fits_excused
+    and fits_bounds
+    and fits_shortcuts
+    and is_just_in_doubt(@in_doubt, outcomes)
 }
 
 // Returns the final outcomes. If the current streak is excused, its items are unsettled again.
@@ -72,7 +79,10 @@ pub fn Ledger.close(
   }
 
   // Nothing is forgotten.
-  claim result.1.fits(result.0) and result.1.streak == old @streak
+  claim result.1.fits(result.0)
+    and result.1.streak == old @streak
+    and result.1.in_doubt == old @in_doubt
+  claim count_succeeded(result.0) == count_succeeded(old @outcomes)
   claim every position, before in old @outcomes {
     identical(result.1.recorded(position, result.0[position]), before)
   }
@@ -88,7 +98,13 @@ pub fn Ledger.close(
 
   (
     outcomes,
-    Bookmark { streak: take @streak, excused, bounds: @remaining, shortcuts: take @shortcuts },
+    Bookmark {
+      streak: take @streak,
+      excused,
+      in_doubt: @in_doubt,
+      bounds: @remaining,
+      shortcuts: take @shortcuts,
+    },
   )
 }
 
@@ -98,12 +114,14 @@ pub fn Ledger.reopen(
   take bookmark: Bookmark<Cause>,
 ) -> Ledger<Output, Cause> {
   proved require bookmark.fits(outcomes)
-  claim result.outcomes.size == old outcomes.size and result.streak == old bookmark.streak
+  claim result.outcomes.size == old outcomes.size
+  claim result.streak == old bookmark.streak and result.in_doubt == old bookmark.in_doubt
+  claim count_succeeded(result.outcomes) == count_succeeded(old outcomes)
   claim every position, outcome in result.outcomes {
     identical(outcome, (old bookmark).recorded(position, (old outcomes)[position]))
   }
 
-  Bookmark { streak, excused, bounds, shortcuts } = take bookmark
+  Bookmark { streak, excused, in_doubt, bounds, shortcuts } = take bookmark
   for position, cause in take excused { outcomes[position] = :failed(cause) }
-  Ledger { remaining: trimmed(bounds, outcomes), outcomes, streak, shortcuts }
+  Ledger { remaining: trimmed(bounds, outcomes), outcomes, streak, in_doubt, shortcuts }
 }

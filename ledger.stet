@@ -17,6 +17,8 @@ pub type Ledger<Output: Owned, Cause: Owned> {
   pub readonly remaining: Span?,
   // The positions of the items that have been blamed since a batch was last accepted.
   pub readonly streak: List<Size> = [],
+  // The batch that may have been applied.
+  pub readonly in_doubt: Span? = none,
   // Each leads from a settled item to a later position, and skips no open item. Probes can land on
   // the same settled stretch all through a run, and walking it each time would take quadratic time.
   shortcuts: Map<Size, Size> = Map(),
@@ -32,6 +34,7 @@ pub type Ledger<Output: Owned, Cause: Owned> {
   claim every position in @streak {
     position < @outcomes.size and @outcomes[position] is :failed(_)
   }
+  claim is_just_in_doubt(@in_doubt, @outcomes)
   claim every from, to in @shortcuts {
     0 <= from < to <= @outcomes.size
       and every position in from..to { not is_open(@outcomes[position]) }
@@ -40,6 +43,16 @@ pub type Ledger<Output: Owned, Cause: Owned> {
 // Only an open item may be submitted.
 pub fn is_open<Output: Owned, Cause: Owned>(outcome: Outcome<Output, Cause>) -> Bool {
   outcome is :unsettled(:not_applied)
+}
+
+// Whether the items that may have been applied are just those of this batch.
+spec fn is_just_in_doubt<Output: Owned, Cause: Owned>(
+  batch: Span?,
+  outcomes: [Outcome<Output, Cause>],
+) -> Bool {
+  (if batch is some(span) { span.end <= outcomes.size }) and every position, outcome in outcomes {
+    (outcome is :unsettled(:maybe_applied)) == (batch is some(span) and span.has(position))
+  }
 }
 
 pub spec fn Ledger.is_all_open(self, batch: Span) -> Bool {
@@ -136,7 +149,7 @@ pub fn Ledger.reject(edit self, batch: Span, take cause: Cause) {
 }
 
 pub fn Ledger.mark_maybe_applied(edit self, batch: Span) {
-  proved require @is_all_open(batch)
+  proved require @is_all_open(batch) and @in_doubt is none
   claim @outcomes.size == old @outcomes.size
   claim every position, outcome in @outcomes {
     if batch.has(position) {
@@ -147,7 +160,23 @@ pub fn Ledger.mark_maybe_applied(edit self, batch: Span) {
   }
 
   for position in batch.start..batch.end { @outcomes[position] = :unsettled(:maybe_applied) }
+  @in_doubt = batch
   @remaining = trimmed(@remaining, @outcomes)
+}
+
+// Opens the batch in doubt again.
+pub fn Ledger.mark_not_applied(edit self, batch: Span) {
+  proved require @in_doubt == batch
+  claim @outcomes.size == old @outcomes.size and @is_all_open(batch)
+  claim count_succeeded(@outcomes) == count_succeeded(old @outcomes)
+  claim every position, outcome in @outcomes {
+    batch.has(position) or identical(outcome, (old @outcomes)[position])
+  }
+
+  for position in batch.start..batch.end { @outcomes[position] = :unsettled(:not_applied) }
+  @in_doubt = none
+  @shortcuts.clear()
+  @remaining = trimmed(whole_list(@outcomes.size), @outcomes)
 }
 
 // Ends the streak, and leaves its items blamed for good.
@@ -156,6 +185,7 @@ pub fn Ledger.confirm_streak(edit self) { @streak.clear() }
 // Ends the streak, and opens its items again.
 pub fn Ledger.retry_streak(edit self) {
   claim @outcomes.size == old @outcomes.size and @streak.is_empty()
+  claim count_succeeded(@outcomes) == count_succeeded(old @outcomes)
   claim every position, outcome in @outcomes {
     if (old @streak).has(position) {
       is_open(outcome)

@@ -12,7 +12,7 @@ fn carry_on<Item, Output: Owned, Cause: Owned + Copy>(
   apply: fn([Item]) -> Answer<Output, Cause>,
 ) -> Report<Output, Cause> {
   proved require ledger.outcomes.size == items.size and ledger.has_distinct_streak()
-  proved require every outcome in ledger.outcomes { outcome is not :unsettled(:maybe_applied) }
+  proved require ledger.in_doubt is none
   proved require planner.max_size() == options.first_batch_size(items.size)
   proved require planner.accepted_since_failure() <= count_succeeded(ledger.outcomes)
 
@@ -269,7 +269,7 @@ fn record<Output: Owned, Cause: Owned>(
   batch: Span,
   take answer: Answer<Output, Cause>,
 ) -> Stop<Cause>? {
-  proved require ledger.is_all_open(batch)
+  proved require ledger.is_all_open(batch) and ledger.in_doubt is none
   proved require batch.size() == 1
     or (ledger.remaining is some(span) and batch.start == span.start and planner.allows(batch))
 
@@ -317,8 +317,7 @@ fn record<Output: Owned, Cause: Owned>(
         return :wrong_result_count(ResultCount { expected: batch.size(), returned: outputs.size })
       }
 
-      ledger.accept(batch, outputs)
-      planner.note_accepted(batch)
+      accept(edit ledger, edit planner, batch, outputs)
     }
     :rejected(cause) => {
       ledger.reject(batch, cause)
@@ -336,4 +335,16 @@ fn record<Output: Owned, Cause: Owned>(
   }
 
   none
+}
+
+fn accept<Output: Owned, Cause: Owned>(
+  edit ledger: Ledger<Output, Cause>,
+  edit planner: Planner,
+  batch: Span,
+  take outputs: List<Output>,
+) {
+  proved require ledger.is_all_open(batch) and outputs.size == batch.size()
+
+  ledger.accept(batch, outputs)
+  planner.note_accepted(batch)
 }

@@ -1,6 +1,6 @@
 // A batch function for the tests. Its items are their own positions, and it keeps each batch.
 
-import batches { Answer, BatchSize, Options, Report }
+import batches { Answer, BatchSize, Finding, Options, Report }
 
 pub const plenty = Options { max_calls: 1_000_000, keep_order: true }
 
@@ -30,12 +30,17 @@ pub fn import_with(
 }
 
 // Afterward, `submitted` has just this run's batches.
-pub fn Import.resume(edit self, options: Options, answer: fn([Int]) -> Answer<Int, Text>) {
+pub fn Import.resume(
+  edit self,
+  options: Options,
+  answer: fn([Int]) -> Answer<Int, Text>,
+  finding: Finding<Int>? = none,
+) {
   @submitted.clear()
   batches.resume(positions(@report.outcomes.size), edit @report, options, batch => {
     @submitted.push(copy batch)
     answer(batch)
-  })
+  }, finding)
 }
 
 // An item's result is ten times the item.

@@ -16,3 +16,19 @@ test "results that can't be copied can be taken out of a report" {
 
   expect tickets.map(ticket => ticket.number) == [0, 1, 2]
 }
+
+test "a refusal loses no result that can't be copied" {
+  options = batches.Options { ..plenty, max_batch_size: 1 }
+  var report = batches.run<Int, Ticket, Text>(positions(3), options, batch => if batch == [1] {
+    :unknown("late")
+  } else {
+    issue(batch)
+  })
+
+  expect batches.resume(positions(3), edit report, options, issue) fails :finding_needed
+
+  batches.resume(positions(3), edit report, options, issue, :applied([Ticket { number: 1 }]))
+  for item, outcome in report.outcomes {
+    expect outcome is :succeeded(ticket) and ticket.number == item
+  }
+}
