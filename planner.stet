@@ -6,7 +6,8 @@ import ./sizing { BatchSize, Sizer }
 
 // The search for the first culprit in a rejected batch.
 data Search {
-  // The culprit is somewhere before this position.
+  // The culprit is somewhere from `start` up to but not including `end`.
+  start: Size,
   end: Size,
   // The position that the batch function hinted at, if that item is still open.
   suspect: Size?,
@@ -51,16 +52,20 @@ fn Planner.size_from(self, start: Size) -> BatchSize {
   size.clamp(1, @sizer.max_size)
 }
 
-pub fn Planner.note_accepted(edit self, batch: Span) {
+// A search's own batches are all at the front of what remains. But a job that's resumed with a
+// smaller `give_up_after` can probe, or try its streak again, in the middle of a search.
+pub fn Planner.note_accepted(edit self, batch: Span, is_at_front: Bool) {
   @sizer.note_accepted(batch.size())
   edit search = @search else return
-  if search.suspect is some(suspect) and suspect < batch.end {
+  if search.suspect is some(suspect) and batch.start <= suspect < batch.end {
     search.suspect = none
     @trusts_hints = false
   }
 
+  if search.end != batch.end { return }
+
   // A batch can be rejected with no item to blame, as when it's too large. That's a failure too.
-  if search.end == batch.end { @end_search() }
+  if is_at_front { @end_search() } else { search.end = batch.start }
 }
 
 // The hint is an index into the batch, and is ignored if it's outside it.
@@ -69,16 +74,17 @@ pub fn Planner.note_rejected(edit self, batch: Span, hint: Int?) {
     @calls_to_settle(batch.start) < (old self).calls_to_settle(batch.start)
   }
 
-  if @search is some(search) and search.suspect is some(suspect) {
+  is_outside_search = @search is some(search) and not (search.start <= batch.start < search.end)
+  if not is_outside_search and @search is some(search) and search.suspect is some(suspect) {
     if suspect >= batch.end {
       @trusts_hints = false
-    } else if batch.size() == 1 {
+    } else if batch.size() == 1 and batch.start == suspect {
       @trusts_hints = true
     }
   }
 
   if batch.size() == 1 {
-    @end_search()
+    if is_outside_search { @sizer.note_failure() } else { @end_search() }
   } else {
     suspect: Size? = if hint is some(index) and 0 <= index < batch.size() {
       batch.start + index
@@ -86,7 +92,7 @@ pub fn Planner.note_rejected(edit self, batch: Span, hint: Int?) {
       none
     }
 
-    @search = Search { end: batch.end, suspect }
+    @search = Search { start: batch.start, end: batch.end, suspect }
   }
 }
 

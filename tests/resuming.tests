@@ -131,3 +131,17 @@ test "an excused streak that no longer looks general is blamed without being sen
   expect job.report.failures().into_list() == [("bad", [0, 1])]
   expect job.submitted.all(batch => batch[0] >= 2)
 }
+
+fn hint_at_culprit(batch: [Int]) -> Answer<Int, Text> {
+  :rejected_at(batch.find_where(item => item == 0 or item == 4) else return accept(batch), "bad")
+}
+
+test "a search goes on after a smaller give_up_after has had an item further on tried" {
+  options = Options { ..plenty, keep_order: false }
+  var job = import_with(100, Options { ..options, max_calls: 3 }, hint_at_culprit)
+  expect job.submitted == [positions(100), [0], positions(10)[1..]]
+
+  job.resume(Options { ..options, give_up_after: 1 }, hint_at_culprit)
+  expect job.submitted[..3] == [[99], [1, 2, 3], [4]]
+  expect job.isolated(item => item == 0 or item == 4)
+}
