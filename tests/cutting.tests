@@ -1,0 +1,143 @@
+// Cuts a job up in every way that there is, and holds it against one uncut run.
+
+import batches { Answer, Finding, Options, Report }
+import random
+import ./importer { accept, import_rejecting, import_with, plenty, positions, reject_if_any }
+
+type Mishap = no_mishap | unavailable | lost_request | lost_reply | garbled_reply
+
+// A service that expects the uncut run's batches, and gives the same answers.
+type Replay {
+  expected: List<List<Int>>,
+  answers: List<Answer<Int, Text>>,
+  answered: Size = 0,
+  calls: Size = 0,
+  // What the caller would find on looking up the last batch, if that's in doubt.
+  finding: Finding<Int>? = none,
+}
+
+fn Replay.answer(edit self, batch: [Int], mishap: Mishap) -> Answer<Int, Text> {
+  expect batch == @expected[@answered]
+  @calls += 1
+  answer = copy @answers[@answered]
+  if mishap is :unavailable { return :unavailable("down") }
+  if mishap is :no_mishap {
+    @answered += 1
+    return answer
+  }
+
+  if mishap is not :lost_request and answer is :accepted(results) {
+    @answered += 1
+    @finding = :applied(results)
+    return if mishap is :garbled_reply { :accepted([]) } else { :unknown("late") }
+  }
+
+  @finding = :not_applied
+  :unknown("late")
+}
+
+fn check_cuts(
+  count: Size,
+  options: Options,
+  answer_to: fn([Int]) -> Answer<Int, Text>,
+  next_budget: fn() -> Size,
+  next_mishap: fn() -> Mishap,
+) {
+  var answers = List<Answer<Int, Text>>()
+  uncut = import_with(count, options, batch => {
+    answer = answer_to(batch)
+    answers.push(answer)
+    answer
+  })
+
+  var replay = Replay { expected: uncut.submitted, answers }
+  var report = batches.run(
+    positions(count),
+    Options { ..options, max_calls: next_budget() },
+    batch => replay.answer(batch, next_mishap()),
+  )
+
+  while report.stop is not :finished | :general_failure(_) {
+    finding = replay.finding.take()
+    batches.resume(
+      positions(count),
+      edit report,
+      Options { ..options, max_calls: next_budget() },
+      batch => replay.answer(batch, next_mishap()),
+      finding,
+    )
+  }
+
+  expect replay.answered == uncut.submitted.size and report.total_calls == replay.calls
+  expect report.outcomes == uncut.report.outcomes and report.stop == uncut.report.stop
+}
+
+fn random_answer(edit rng: random.Rng, batch: [Int], percent_rejected: Int) -> Answer<Int, Text> {
+  if rng.below(100) >= percent_rejected { return accept(batch) }
+
+  cause = "cause {rng.below(1000)}"
+  if rng.below(2) == 0 { :rejected(cause) } else { :rejected_at(rng.below(batch.size), cause) }
+}
+
+fn check_random_cuts(seed: Int) {
+  var rng = random.new(seed)
+  var budgets = random.new(rng.below(1000)), mishaps = random.new(rng.below(1000))
+  count = rng.below(60)
+  percent_rejected = rng.below(101)
+  options = Options {
+    ..plenty,
+    keep_order: rng.below(2) == 0,
+    max_batch_size: 1 + rng.below(70),
+    give_up_after: 1 + rng.below(8),
+  }
+
+  check_cuts(
+    count,
+    options,
+    batch => random_answer(edit rng, batch, percent_rejected),
+    () => budgets.below(5),
+    () => if mishaps.below(2) == 0 {
+      :no_mishap
+    } else {
+      Mishap.all[mishaps.below(Mishap.all.size)]
+    },
+  )
+}
+
+test "cuts change nothing in 1,000 fixed jobs" {
+  for seed in 0..1000 { check_random_cuts(seed) }
+}
+
+test "cuts change nothing, whatever the batch function answers" (seed: Int) {
+  check_random_cuts(seed)
+}
+
+test "one mishap at any call changes nothing, for every series of answers about up to four items" {
+  budget: Size = each(1, 100)
+  var has_had_mishap = false
+  check_cuts(
+    each(0..=4),
+    Options { ..plenty, keep_order: each(true, false), give_up_after: each(none, 1, 2) },
+    batch => each(accept(batch), :rejected("{batch}"), :rejected_at(batch.size - 1, "{batch}")),
+    () => budget,
+    () => {
+      if has_had_mishap { return :no_mishap }
+      mishap = each(Mishap.all)
+      has_had_mishap = mishap is not :no_mishap
+      mishap
+    },
+  )
+}
+
+test "with 1% of 10,000 items bad, short runs take no more calls than one long one" {
+  var rng = random.new(1)
+  bad = List.filled_by(10_000, _ => rng.below(100) == 0)
+  budget: Size = each(10, 30)
+  check_cuts(
+    10_000,
+    plenty,
+    batch => reject_if_any(batch, item => bad[item]),
+    () => budget,
+    () => :no_mishap,
+  )
+}
