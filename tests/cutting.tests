@@ -2,13 +2,13 @@
 
 import batches { Answer, Finding, Options, Report }
 import random
-import ./importer { accept, import_rejecting, import_with, plenty, positions, reject_if_any }
+import ./importer { Import, accept, import_with, plenty, positions, reject_if_any }
 
 type Mishap = no_mishap | unavailable | lost_request | lost_reply | garbled_reply
 
 // A service that expects the uncut run's batches, and gives the same answers.
 type Replay {
-  expected: List<List<Int>>,
+  uncut: Import,
   answers: List<Answer<Int, Text>>,
   answered: Size = 0,
   calls: Size = 0,
@@ -16,8 +16,23 @@ type Replay {
   finding: Finding<Int>? = none,
 }
 
+fn Replay.of_run(
+  count: Size,
+  options: Options,
+  answer_to: fn([Int]) -> Answer<Int, Text>,
+) -> Replay {
+  var answers = List<Answer<Int, Text>>()
+  uncut = import_with(count, options, batch => {
+    answer = answer_to(batch)
+    answers.push(answer)
+    answer
+  })
+
+  Replay { uncut, answers }
+}
+
 fn Replay.answer(edit self, batch: [Int], mishap: Mishap) -> Answer<Int, Text> {
-  expect batch == @expected[@answered]
+  expect batch == @uncut.submitted[@answered]
   @calls += 1
   answer = copy @answers[@answered]
   if mishap is :unavailable { return :unavailable("down") }
@@ -37,22 +52,14 @@ fn Replay.answer(edit self, batch: [Int], mishap: Mishap) -> Answer<Int, Text> {
 }
 
 fn check_cuts(
-  count: Size,
+  take replay: Replay,
   options: Options,
-  answer_to: fn([Int]) -> Answer<Int, Text>,
   next_budget: fn() -> Size,
   next_mishap: fn() -> Mishap,
 ) {
-  var answers = List<Answer<Int, Text>>()
-  uncut = import_with(count, options, batch => {
-    answer = answer_to(batch)
-    answers.push(answer)
-    answer
-  })
-
-  var replay = Replay { expected: uncut.submitted, answers }
+  items = positions(replay.uncut.report.outcomes.size)
   var report = batches.run(
-    positions(count),
+    items,
     Options { ..options, max_calls: next_budget() },
     batch => replay.answer(batch, next_mishap()),
   )
@@ -60,7 +67,7 @@ fn check_cuts(
   while report.stop is not :finished | :general_failure(_) {
     finding = replay.finding.take()
     batches.resume(
-      positions(count),
+      items,
       edit report,
       Options { ..options, max_calls: next_budget() },
       batch => replay.answer(batch, next_mishap()),
@@ -68,8 +75,8 @@ fn check_cuts(
     )
   }
 
-  expect replay.answered == uncut.submitted.size and report.total_calls == replay.calls
-  expect report.outcomes == uncut.report.outcomes and report.stop == uncut.report.stop
+  expect replay.answered == replay.uncut.submitted.size and report.total_calls == replay.calls
+  expect report.outcomes == replay.uncut.report.outcomes and report.stop == replay.uncut.report.stop
 }
 
 fn random_answer(edit rng: random.Rng, batch: [Int], percent_rejected: Int) -> Answer<Int, Text> {
@@ -92,9 +99,8 @@ fn check_random_cuts(seed: Int) {
   }
 
   check_cuts(
-    count,
+    Replay.of_run(count, options, batch => random_answer(edit rng, batch, percent_rejected)),
     options,
-    batch => random_answer(edit rng, batch, percent_rejected),
     () => budgets.below(5),
     () => if mishaps.below(2) == 0 {
       :no_mishap
@@ -113,31 +119,35 @@ test "cuts change nothing, whatever the batch function answers" (seed: Int) {
 }
 
 test "one mishap at any call changes nothing, for every series of answers about up to four items" {
-  budget: Size = each(1, 100)
-  var has_had_mishap = false
-  check_cuts(
-    each(0..=4),
-    Options { ..plenty, keep_order: each(true, false), give_up_after: each(none, 1, 2) },
-    batch => each(accept(batch), :rejected("{batch}"), :rejected_at(batch.size - 1, "{batch}")),
-    () => budget,
-    () => {
-      if has_had_mishap { return :no_mishap }
-      mishap = each(Mishap.all)
-      has_had_mishap = mishap is not :no_mishap
-      mishap
-    },
-  )
+  options = Options { ..plenty, keep_order: each(true, false), give_up_after: each(none, 1, 2) }
+  replay = Replay.of_run(each(0..=4), options, batch => {
+    each(accept(batch), :rejected("{batch}"), :rejected_at(batch.size - 1, "{batch}"))
+  })
+
+  // These are loops, since `each` would take minutes over so many cases.
+  budgets: List<Size> = [1, 100]
+  for budget in budgets {
+    for mishap in Mishap.all {
+      for unlucky_call in 0..=replay.answers.size {
+        var calls = 0
+        check_cuts(
+          replay,
+          options,
+          () => budget,
+          () => {
+            calls += 1
+            if calls == unlucky_call { mishap } else { :no_mishap }
+          },
+        )
+      }
+    }
+  }
 }
 
 test "with 1% of 10,000 items bad, short runs take no more calls than one long one" {
   var rng = random.new(1)
   bad = List.filled_by(10_000, _ => rng.below(100) == 0)
+  replay = Replay.of_run(10_000, plenty, batch => reject_if_any(batch, item => bad[item]))
   budget: Size = each(10, 30)
-  check_cuts(
-    10_000,
-    plenty,
-    batch => reject_if_any(batch, item => bad[item]),
-    () => budget,
-    () => :no_mishap,
-  )
+  check_cuts(replay, plenty, () => budget, () => :no_mishap)
 }
