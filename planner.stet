@@ -4,7 +4,8 @@
 import ./ledger { Span }
 import ./sizing { BatchSize, Sizer }
 
-// The search for the first culprit in a rejected batch.
+// The search for the first culprit in a rejected batch. Other batches can come in the middle of it,
+// since a job that's resumed with a smaller `give_up_after` may probe, or try its streak again.
 data Search {
   // The culprit is somewhere from `start` up to but not including `end`.
   start: Size,
@@ -52,9 +53,8 @@ fn Planner.size_from(self, start: Size) -> BatchSize {
   size.clamp(1, @sizer.max_size)
 }
 
-// A search's own batches are all at the front of what remains. But a job that's resumed with a
-// smaller `give_up_after` can probe, or try its streak again, in the middle of a search.
-pub fn Planner.note_accepted(edit self, batch: Span, is_at_front: Bool) {
+// `remaining` is what's left after the batch.
+pub fn Planner.note_accepted(edit self, batch: Span, remaining: Span?) {
   @sizer.note_accepted(batch.size())
   edit search = @search else return
   if search.suspect is some(suspect) and batch.start <= suspect < batch.end {
@@ -62,10 +62,8 @@ pub fn Planner.note_accepted(edit self, batch: Span, is_at_front: Bool) {
     @trusts_hints = false
   }
 
-  if search.end != batch.end { return }
-
   // A batch can be rejected with no item to blame, as when it's too large. That's a failure too.
-  if is_at_front { @end_search() } else { search.end = batch.start }
+  if not (remaining is some(span) and span.start < search.end) { @end_search() }
 }
 
 // The hint is an index into the batch, and is ignored if it's outside it.

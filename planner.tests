@@ -20,7 +20,7 @@ test "an item outside the search leaves it and its hint alone" {
 test "an accepted probe only discredits a hint that pointed at it" {
   var planner = searching(hint: 3)
   probed = each(12, 13, 14, 25, 99)
-  planner.note_accepted(alone(probed), is_at_front: false)
+  planner.note_accepted(alone(probed), remaining)
   expect planner.search is not none and planner.trusts_hints == (probed != 13)
 }
 
@@ -30,9 +30,10 @@ test "a probe that fails inside the search ends it" {
   expect planner.search is none
 }
 
-test "a search ends when the rest is accepted, if a probe took its last item" {
+test "a search ends when the rest is accepted, if probes took its last items" {
   var planner = searching(hint: none)
-  planner.note_accepted(alone(25), is_at_front: false)
-  planner.note_accepted(Span { start: 10, end: 25 }, is_at_front: true)
+  first_probed: Size = each(24, 25)
+  for position in first_probed..26 { planner.note_accepted(alone(position), remaining) }
+  planner.note_accepted(Span { start: 10, end: first_probed }, Span { start: 26, end: 100 })
   expect planner.search is none
 }

@@ -345,6 +345,6 @@ fn accept<Output: Owned, Cause: Owned>(
 ) {
   proved require ledger.is_all_open(batch) and outputs.size == batch.size()
 
-  planner.note_accepted(batch, is_at_front: ledger.remaining?.start == batch.start)
   ledger.accept(batch, outputs)
+  planner.note_accepted(batch, ledger.remaining)
 }
