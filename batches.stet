@@ -3,8 +3,9 @@
 
 pub module
 
-part history, report, resuming, running
+part history, report, resuming, running, saving
 
+import json { Json }
 import ./ledger { Bookmark, Ledger, Span, count_succeeded, is_open }
 import ./planner { Planner, halvings }
 import ./probing

@@ -60,6 +60,50 @@ pub spec fn Bookmark.fits<Cause: Owned, Output: Owned>(
     and is_just_in_doubt(@in_doubt, outcomes)
 }
 
+// Returns none unless closing a ledger could have left these parts beside these outcomes.
+pub fn Bookmark.of<Cause: Owned, Output: Owned>(
+  outcomes: [Outcome<Output, Cause>],
+  take streak: List<Size>,
+  take excused: Map<Size, Cause>,
+  in_doubt: Span?,
+) -> Bookmark<Cause>? {
+  claim if result is some(bookmark) { bookmark.fits(outcomes) }
+
+  is_in_streak = try marked(streak, outcomes.size)
+  is_sound = excused.all((position, _) => is_in_streak.get(position) == true)
+    and streak.all(position => if excused.is_empty() {
+      outcomes[position] is :failed(_)
+    } else {
+      excused.has(position) and is_open(outcomes[position])
+    })
+    and holds_just_in_doubt(in_doubt, outcomes)
+  if not is_sound { return none }
+
+  Bookmark { streak, excused, in_doubt, bounds: whole_list(outcomes.size), shortcuts: Map() }
+}
+
+// Says of each item whether it's listed. Returns none if a position is repeated or out of range.
+fn marked(positions: [Size], item_count: Size) -> List<Bool>? {
+  var is_listed = List.filled(item_count, false)
+  for position in positions {
+    if try is_listed.get(position) { return none }
+    is_listed[position] = true
+  }
+
+  is_listed
+}
+
+fn holds_just_in_doubt<Output: Owned, Cause: Owned>(
+  batch: Span?,
+  outcomes: [Outcome<Output, Cause>],
+) -> Bool {
+  if batch is some(span) and span.end > outcomes.size { return false }
+  every position, outcome in outcomes {
+    (outcome is :unsettled(:maybe_applied))
+      == (batch is some(span) and span.start <= position < span.end)
+  }
+}
+
 // Returns the final outcomes. If the current streak is excused, its items are unsettled again.
 pub fn Ledger.close(
   take self,

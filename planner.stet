@@ -1,12 +1,13 @@
 // Chooses each batch, working from the front of the list. Its choices decide how many calls a run
 // takes, but it never settles an item.
 
+import json { Json }
 import ./ledger { Span }
 import ./sizing { BatchSize, Sizer }
 
 // The search for the first culprit in a rejected batch. Other batches can come in the middle of it,
 // since a job that's resumed with a smaller `give_up_after` may probe, or try its streak again.
-data Search {
+pub data Search {
   // The culprit is somewhere from `start` up to but not including `end`.
   start: Size,
   end: Size,
@@ -15,17 +16,18 @@ data Search {
 } where if suspect is some(position) { position < end }
 
 pub type Planner {
-  sizer: Sizer,
-  search: Search? = none,
+  pub readonly sizer: Sizer,
+  pub readonly search: Search? = none,
   // Following wrong hints could take a call for each item. So once one has misled a search, they
   // are ignored until halving finds the very item that one pointed at.
-  trusts_hints: Bool = true,
+  trusts_hints: Bool,
 }
 
 Planner is Equal
+pub Planner is Json
 
 pub fn Planner.new(max_batch_size: BatchSize) -> Planner {
-  Planner { sizer: Sizer.new(max_batch_size) }
+  Planner { sizer: Sizer.new(max_batch_size), trusts_hints: true }
 }
 
 pub fn Planner.set_max_size(edit self, max_size: BatchSize) { @sizer.set_max_size(max_size) }

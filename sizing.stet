@@ -2,6 +2,8 @@
 // likely to be accepted as rejected tells the most, and that's a little over half the mean gap
 // between failures. A gap is counted in good items.
 
+import json { Json }
+
 pub type BatchSize = Size where it >= 1
 
 pub type Sizer {
@@ -9,14 +11,17 @@ pub type Sizer {
   // A moving geometric mean of the gaps between failures. For failures that come at random, that's
   // about 0.56 of their plain mean. It also falls from a million to 1 in four failures, so a list
   // that's all bad wastes few large batches.
-  typical_gap: BatchSize,
-  pub readonly accepted_since_failure: Size = 0,
+  pub readonly typical_gap: BatchSize,
+  pub readonly accepted_since_failure: Size,
 }
 
 Sizer is Equal
+pub Sizer is Json
 
 // Until something fails, batches are as large as they may be.
-pub fn Sizer.new(max_size: BatchSize) -> Sizer { Sizer { max_size, typical_gap: max_size } }
+pub fn Sizer.new(max_size: BatchSize) -> Sizer {
+  Sizer { max_size, typical_gap: max_size, accepted_since_failure: 0 }
+}
 
 pub fn Sizer.set_max_size(edit self, max_size: BatchSize) { @max_size = max_size }
 

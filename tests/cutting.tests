@@ -2,7 +2,7 @@
 
 import batches { Answer, Finding, Options, Report }
 import random
-import ./importer { Import, accept, import_with, plenty, positions, reject_if_any }
+import ./importer { Import, accept, import_with, plenty, positions, read_back, reject_if_any }
 
 type Mishap = no_mishap | unavailable | lost_request | lost_reply | garbled_reply
 
@@ -54,6 +54,7 @@ fn Replay.answer(edit self, batch: [Int], mishap: Mishap) -> Answer<Int, Text> {
 fn check_cuts(
   take replay: Replay,
   options: Options,
+  is_saved: Bool,
   next_budget: fn() -> Size,
   next_mishap: fn() -> Mishap,
 ) {
@@ -65,6 +66,7 @@ fn check_cuts(
   )
 
   while report.stop is not :finished | :general_failure(_) {
+    if is_saved { report = read_back(report) }
     finding = replay.finding.take()
     batches.resume(
       items,
@@ -101,6 +103,7 @@ fn check_random_cuts(seed: Int) {
   check_cuts(
     Replay.of_run(count, options, batch => random_answer(edit rng, batch, percent_rejected)),
     options,
+    is_saved: rng.below(2) == 0,
     () => budgets.below(5),
     () => if mishaps.below(2) == 0 {
       :no_mishap
@@ -124,6 +127,8 @@ test "one mishap at any call changes nothing, for every series of answers about 
     each(accept(batch), :rejected("{batch}"), :rejected_at(batch.size - 1, "{batch}"))
   })
 
+  is_saved = each(true, false)
+
   // These are loops, since `each` would take minutes over so many cases.
   budgets: List<Size> = [1, 100]
   for budget in budgets {
@@ -133,6 +138,7 @@ test "one mishap at any call changes nothing, for every series of answers about 
         check_cuts(
           replay,
           options,
+          is_saved,
           () => budget,
           () => {
             calls += 1
@@ -149,5 +155,5 @@ test "with 1% of 10,000 items bad, short runs take no more calls than one long o
   bad = List.filled_by(10_000, _ => rng.below(100) == 0)
   replay = Replay.of_run(10_000, plenty, batch => reject_if_any(batch, item => bad[item]))
   budget: Size = each(10, 30)
-  check_cuts(replay, plenty, () => budget, () => :no_mishap)
+  check_cuts(replay, plenty, is_saved: false, () => budget, () => :no_mishap)
 }

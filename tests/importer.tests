@@ -43,6 +43,13 @@ pub fn Import.resume(
   }, finding)
 }
 
+// Returns what another process would read.
+pub fn read_back(report: Report<Int, Text>) -> Report<Int, Text> {
+  read = Report<Int, Text>.from_text(report.to_text())
+  expect read == report
+  read
+}
+
 // An item's result is ten times the item.
 pub fn accept(batch: [Int]) -> Answer<Int, Text> { :accepted(batch.map(item => item * 10)) }
 

@@ -2,7 +2,7 @@
 
 import batches { Answer, Finding, Options, Outcome, Report, Stop }
 import random
-import ./importer { accept, ample_budget, positions }
+import ./importer { accept, ample_budget, positions, read_back }
 
 type Model {
   // An item in the streak is failed here, whether or not the streak looks general.
@@ -131,6 +131,7 @@ fn check_random_job(seed: Int) {
   model.check(report, options)
 
   for _ in 0..15 {
+    if rng.below(2) == 0 { report = read_back(report) }
     finding = model.begin_next_run(report.stop, was_applied: rng.below(2) == 0)
     options = draw_options(edit rng, may_keep_order: options.keep_order)
     batches.resume(

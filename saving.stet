@@ -1,0 +1,152 @@
+// Writes a report as JSON, and reads one back if it could have come from a job.
+
+part of batches
+
+// Why a text can't be read as a report.
+pub type Unreadable =
+  // It's cut short or isn't a report, or its results or causes are of other types.
+  | malformed(json.Error)
+  | contradictory
+
+Unreadable is Shown {
+  fn text(self) -> LogLine {
+    match self {
+      :malformed(problem) => "the text isn't a whole report: {problem}"
+      :contradictory => "the report contradicts itself"
+    }
+  }
+}
+
+data SavedReport<Output: Owned, Cause: Owned> {
+  stop: Stop<Cause>,
+  calls: Size,
+  total_calls: Int,
+  has_kept_order: Bool,
+  planner: Planner,
+  in_doubt: Span?,
+  streak: List<Size>,
+  excused: Map<Size, Cause>,
+  outcomes: List<Outcome<Output, Cause>>,
+}
+
+SavedReport<Output: Owned + Json, Cause: Owned + Json> is Json
+Stop<Cause: Owned + Json> is Json
+
+// Returns all that's needed to resume the job, except for its items.
+pub fn Report.to_text<Output: Owned + Copy + Json, Cause: Owned + Copy + Json>(self) -> Text {
+  json.encode(SavedReport {
+    stop: @stop,
+    calls: @calls,
+    total_calls: @total_calls,
+    has_kept_order: @has_kept_order,
+    planner: @planner,
+    in_doubt: @bookmark.in_doubt,
+    streak: @bookmark.streak,
+    excused: @bookmark.excused,
+    outcomes: @outcomes,
+  })
+}
+
+// Reads what `to_text` wrote.
+pub fn Report.from_text<Output: Owned + Json, Cause: Owned + Json>(
+  text: Str,
+) -> Report<Output, Cause> fails Unreadable {
+  saved = json.decode_saved<SavedReport<Output, Cause>>(text) catch problem {
+    fail :malformed(problem)
+  }
+
+  bookmark = Bookmark.of(saved.outcomes, take saved.streak, take saved.excused, saved.in_doubt)
+    else fail :contradictory
+  if not could_have_planned(saved.planner, saved.outcomes) { fail :contradictory }
+
+  report = Report {
+    outcomes: take saved.outcomes,
+    calls: saved.calls,
+    total_calls: saved.total_calls,
+    stop: take saved.stop,
+    bookmark,
+    planner: saved.planner,
+    has_kept_order: saved.has_kept_order,
+  }
+
+  is_consistent =
+    report.has_true_stop() and report.has_enough_calls() and report.has_possible_order()
+  if not is_consistent { fail :contradictory }
+  report
+}
+
+fn could_have_planned<Output: Owned, Cause: Owned>(
+  planner: Planner,
+  outcomes: [Outcome<Output, Cause>],
+) -> Bool {
+  sizer = planner.sizer
+  if max(sizer.max_size, sizer.typical_gap) > max(outcomes.size, 1) { return false }
+  if sizer.accepted_since_failure > outcomes.count(outcome => outcome is :succeeded(_)) {
+    return false
+  }
+
+  // A search is of several items. It ends when one fails, and drops a suspect that succeeds.
+  search = planner.search else return true
+  if not (search.start + 1 < search.end <= outcomes.size) { return false }
+  if outcomes[search.start..search.end].any(outcome => outcome is :failed(_)) { return false }
+  suspect = search.suspect else return true
+  suspect >= search.start and outcomes[suspect] is :unsettled(_)
+}
+
+fn Report.has_true_stop<Output: Owned, Cause: Owned + Json>(self) -> Bool {
+  if @bookmark.in_doubt is some(batch) {
+    return batch.size() <= @planner.sizer.max_size and match @stop {
+      :unknown(_) => true
+      :wrong_result_count(count) =>
+        count.expected == batch.size() and count.returned != batch.size()
+      :finished | :out_of_calls | :general_failure(_) | :unavailable(_) => false
+    }
+  }
+
+  unsettled = @outcomes.count(outcome => outcome is :unsettled(_))
+  match @stop {
+    :finished => unsettled == 0
+    :out_of_calls | :unavailable(_) => unsettled > @bookmark.excused.size
+    // Causes may have no `==`, so their texts are compared.
+    :general_failure(cause) => @bookmark.streak.last() is some(position)
+      and @bookmark.excused.get(position) is some(last_cause)
+      and json.encode(cause) == json.encode(last_cause)
+    :unknown(_) | :wrong_result_count(_) => false
+  }
+}
+
+fn Report.has_enough_calls(self) -> Bool {
+  lone_rejections = @outcomes.count(outcome => outcome is :failed(_)) + @bookmark.excused.size
+  other_rejections = Int(@planner.search is not none)
+  acceptances = Int(@outcomes.any(outcome => outcome is :succeeded(_)))
+  endings = Int(@stop is :unavailable(_) | :unknown(_) | :wrong_result_count(_))
+
+  // No job has made more calls than a Size holds, and adding to such a total could overflow.
+  endings <= @calls <= @total_calls
+    and lone_rejections + other_rejections + acceptances + endings <= @total_calls
+    and Size.of(@total_calls) is not none
+}
+
+// Whether the items could have been settled in an order that leaves this streak.
+fn Report.has_possible_order(self) -> Bool {
+  streak = @bookmark.streak
+  last_success = @outcomes.find_last_where(outcome => outcome is :succeeded(_))
+  if @stop is :finished and streak.is_empty() { return true }
+
+  // Short of finishing, only a success gets an item out of the streak and leaves it blamed.
+  if not @has_kept_order {
+    return last_success is not none
+      or @outcomes.count(outcome => outcome is :failed(_)) + @bookmark.excused.size == streak.size
+  }
+
+  // The streak comes right after the last success, then any batch in doubt, and then the rest.
+  streak_start = (last_success else -1) + 1
+  streak_end = streak_start + streak.size
+  if @bookmark.in_doubt is some(batch) and batch.start != streak_end { return false }
+
+  (@bookmark.excused.is_empty() or @stop is :general_failure(_))
+    and (every index, position in streak { position == streak_start + index })
+    and every position, outcome in @outcomes {
+      if outcome is :unsettled(_) { position >= streak_start } else { position < streak_end }
+    }
+}
