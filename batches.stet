@@ -102,6 +102,13 @@ pub fn run<Item, Output: Owned, Cause: Owned + Copy>(
   claim (result.stop is :finished)
     == every outcome in result.outcomes { outcome is not :unsettled(_) }
 
+  // The calls also bear out what the report remembers for the next run.
+  claim every position in 0..items.size {
+    is_borne_out<Item, Output, Cause>(position, result.recorded(position))
+  }
+
+  claim result.total_calls == result.calls and result.has_kept_order == options.keep_order
+
   // Nothing is submitted after an answer that ends the run, and `stop` reports just those answers.
   claim before submit(_, _) {
     every submit<Item, Output, Cause>(_, earlier) returned answer { not ends_run(earlier, answer) }
@@ -179,5 +186,5 @@ pub fn run<Item, Output: Owned, Cause: Owned + Copy>(
 
   ledger = Ledger<Output, Cause>.new(items.size)
   planner = Planner.new(options.first_batch_size(items.size))
-  carry_on(items, ledger, planner, earlier_calls: 0, options, apply)
+  carry_on(items, ledger, planner, options, apply)
 }

@@ -67,7 +67,9 @@ pub fn Bookmark.of<Cause: Owned, Output: Owned>(
   take excused: Map<Size, Cause>,
   in_doubt: Span?,
 ) -> Bookmark<Cause>? {
-  claim if result is some(bookmark) { bookmark.fits(outcomes) }
+  claim if result is some(bookmark) {
+    bookmark.fits(outcomes) and bookmark.streak.all_distinct(position => position)
+  }
 
   is_in_streak = try marked(streak, outcomes.size)
   is_sound = excused.all((position, _) => is_in_streak.get(position) == true)
@@ -84,13 +86,27 @@ pub fn Bookmark.of<Cause: Owned, Output: Owned>(
 
 // Says of each item whether it's listed. Returns none if a position is repeated or out of range.
 fn marked(positions: [Size], item_count: Size) -> List<Bool>? {
+  claim if result is some(is_listed) {
+    positions.all_distinct(position => position)
+      and are_marked(positions, is_listed)
+      and is_listed.size == item_count
+  }
+
   var is_listed = List.filled(item_count, false)
-  for position in positions {
+  for index, position in positions {
+    invariant positions[..index].all_distinct(listed => listed)
+      and are_marked(positions[..index], is_listed)
+
     if try is_listed.get(position) { return none }
     is_listed[position] = true
   }
 
   is_listed
+}
+
+spec fn are_marked(positions: [Int], is_listed: [Bool]) -> Bool {
+  (every position in positions { position < is_listed.size })
+    and every position, is_marked in is_listed { is_marked == positions.has(position) }
 }
 
 fn holds_just_in_doubt<Output: Owned, Cause: Owned>(
@@ -153,7 +169,7 @@ pub fn Ledger.close(
 }
 
 // Undoes `close`.
-pub fn Ledger.reopen(
+pub fn Ledger.reopen<Output: Owned, Cause: Owned + Copy>(
   take outcomes: List<Outcome<Output, Cause>>,
   take bookmark: Bookmark<Cause>,
 ) -> Ledger<Output, Cause> {
@@ -166,6 +182,17 @@ pub fn Ledger.reopen(
   }
 
   Bookmark { streak, excused, in_doubt, bounds, shortcuts } = take bookmark
-  for position, cause in take excused { outcomes[position] = :failed(cause) }
+  for position, cause in excused {
+    invariant count_succeeded(outcomes) == count_succeeded(old outcomes)
+    invariant every at, before in old outcomes {
+      identical(
+        outcomes[at],
+        if _rest.has(at) { before } else { (old bookmark).recorded(at, before) },
+      )
+    }
+
+    outcomes[position] = :failed(cause)
+  }
+
   Ledger { remaining: trimmed(bounds, outcomes), outcomes, streak, in_doubt, shortcuts }
 }

@@ -1,4 +1,4 @@
-// The terms in which the claims of `run` speak of the calls so far. None of this is ever run.
+// The terms in which the claims of a run speak of the calls so far. None of this is ever run.
 
 part of batches
 
@@ -76,7 +76,7 @@ spec fn agrees_with_answers<Item, Output: Owned, Cause: Owned>(stop: Stop<Cause>
 }
 
 // Whether the calls so far justify an item's outcome.
-spec fn is_borne_out<Item, Output: Owned, Cause: Owned>(
+internal spec fn is_borne_out<Item, Output: Owned, Cause: Owned>(
   position: Int,
   outcome: Outcome<Output, Cause>,
 ) -> Bool {
@@ -197,4 +197,59 @@ spec fn most_calls_left<Output: Owned, Cause: Owned>(
   span = ledger.remaining else return 0
   planner.calls_to_settle(span.start)
     + (ledger.open_count() - 1) * (halvings(planner.max_size()) + 2)
+}
+
+// Whether there's a finding just if a batch is in doubt, with any results being one for each item.
+spec fn Report.calls_for(self, finding: Finding<Output>?) -> Bool {
+  batch = @bookmark.in_doubt else return finding is none
+  finding is some(:not_applied)
+    or (finding is some(:applied(outputs)) and outputs.size == batch.end - batch.start)
+}
+
+// Whether a run that resumes this report may submit an item.
+spec fn Report.leaves_to_do(self, position: Int, finding: Finding<Output>?) -> Bool {
+  match @recorded(position) {
+    :succeeded(_) => false
+    :failed(_) => @stop is :general_failure(_) and @bookmark.streak.has(position)
+    :unsettled(:maybe_applied) => finding is some(:not_applied)
+    :unsettled(:not_applied) => true
+  }
+}
+
+// Whether this is the outcome of an item that isn't left to do.
+spec fn Report.settles_as(
+  self,
+  position: Int,
+  outcome: Outcome<Output, Cause>,
+  finding: Finding<Output>?,
+) -> Bool {
+  if @bookmark.in_doubt is some(batch) and batch.has(position) {
+    finding is some(:applied(outputs))
+      and outputs.size == batch.end - batch.start
+      and outcome is :succeeded(output)
+      and identical(output, outputs[position - batch.start])
+  } else {
+    identical(outcome, @recorded(position))
+  }
+}
+
+spec fn Report.is_finished(self) -> Bool {
+  @stop is :finished and every outcome in @outcomes { outcome is not :unsettled(_) }
+}
+
+spec fn Report.streak_to_carry(self, finding: Finding<Output>?) -> [Int] {
+  is_over = @stop is :finished | :general_failure(_) or finding is some(:applied(_))
+  if is_over { [] } else { @bookmark.streak }
+}
+
+// Whether a run can start from this ledger and planner.
+spec fn is_ready<Output: Owned, Cause: Owned>(
+  ledger: Ledger<Output, Cause>,
+  planner: Planner,
+  options: Options,
+) -> Bool {
+  ledger.has_distinct_streak()
+    and ledger.in_doubt is none
+    and planner.max_size() == options.first_batch_size(ledger.outcomes.size)
+    and planner.accepted_since_failure() <= count_succeeded(ledger.outcomes)
 }

@@ -65,11 +65,14 @@ pub spec fn Ledger.open_count(self) -> Int { @outcomes.count(outcome => is_open(
 pub spec fn count_succeeded<Output: Owned, Cause: Owned>(
   outcomes: [Outcome<Output, Cause>],
 ) -> Int {
+  claim result <= outcomes.size
+
   outcomes.count(outcome => outcome is :succeeded(_))
 }
 
 pub fn Ledger.new(item_count: Size) -> Ledger<Output, Cause> {
   claim result.outcomes.size == item_count and every outcome in result.outcomes { is_open(outcome) }
+  claim result.streak.is_empty() and result.in_doubt is none
 
   Ledger {
     outcomes: List.filled_by(item_count, _ => :unsettled(:not_applied)),
@@ -141,6 +144,7 @@ pub fn Ledger.accept(edit self, batch: Span, take outputs: List<Output>) {
 // Blames the batch's item if it was alone. Otherwise they all stay open.
 pub fn Ledger.reject(edit self, batch: Span, take cause: Cause) {
   proved require @is_all_open(batch)
+  claim @outcomes.size == old @outcomes.size and @in_doubt == old @in_doubt
 
   if batch.size() > 1 { return }
   @outcomes[batch.start] = :failed(cause)
@@ -167,7 +171,7 @@ pub fn Ledger.mark_maybe_applied(edit self, batch: Span) {
 // Opens the batch in doubt again.
 pub fn Ledger.mark_not_applied(edit self, batch: Span) {
   proved require @in_doubt == batch
-  claim @outcomes.size == old @outcomes.size and @is_all_open(batch)
+  claim @outcomes.size == old @outcomes.size and @is_all_open(batch) and @in_doubt is none
   claim count_succeeded(@outcomes) == count_succeeded(old @outcomes)
   claim every position, outcome in @outcomes {
     batch.has(position) or identical(outcome, (old @outcomes)[position])

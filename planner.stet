@@ -57,6 +57,8 @@ fn Planner.size_from(self, start: Size) -> BatchSize {
 
 // `remaining` is what's left after the batch.
 pub fn Planner.note_accepted(edit self, batch: Span, remaining: Span?) {
+  require @sizer.accepted_since_failure + batch.size() <= 1 << 56
+
   @sizer.note_accepted(batch.size())
   edit search = @search else return
   if search.suspect is some(suspect) and batch.start <= suspect < batch.end {
@@ -109,7 +111,8 @@ pub spec fn Planner.max_size(self) -> Int { @sizer.max_size }
 // The most calls that it can take to settle the item at `start`. Each rejection halves the batch,
 // except for the first whose hint is followed.
 pub spec fn Planner.calls_to_settle(self, start: Size) -> Int {
-  is_following_hint = @search is some(search) and search.suspect is not none
+  is_following_hint =
+    @search is some(search) and search.suspect is not none and search.start <= start
   halvings(@size_from(start)) + if @trusts_hints and not is_following_hint { 2 } else { 1 }
 }
 

@@ -1,15 +1,16 @@
 // This file is only here for its proofs. A generic function is proved for the types and the
-// function that it's given, so this gives `run` a port, which may answer anything at each call.
+// function that it's given, so this gives `run` and `resume` a port, which may answer anything.
 //
 // The claims of `run` can't name the caller's function, so they speak of `submit`. The claims here
 // are about the calls that the caller's function really gets. They're spread over several
 // functions, since that keeps each proof small.
 
-import ./batches { Answer, Options, Report, Unsettled }
+import ./batches { Answer, Finding, Options, Report, Unsettled }
 import ./ledger { Span }
 
 pub port Service {
   apply(batch: [Int]) -> Answer<Int, Text>
+  look_up(in_doubt: [Int]) -> Finding<Int>?
 }
 
 pub fn submit_to_any_service(items: [Int], batch: Span) -> Answer<Int, Text> {
@@ -41,6 +42,8 @@ pub fn run_keeps_to_budget(items: [Int], options: Options) -> CountedRun {
 }
 
 pub fn run_applies_nothing_twice(items: [Int], options: Options) -> Report<Int, Text> {
+  claim before Service.apply(_) { is_each_call_a_submit(items) }
+
   // What may have been applied is never sent again. The service can't tell equal items apart, so
   // for those see the claims of `run`, which go by position.
   claim before Service.apply(sent) {
@@ -50,7 +53,6 @@ pub fn run_applies_nothing_twice(items: [Int], options: Options) -> Report<Int, 
   }
 
   report = batches.run(items, options, batch => Service.apply(batch))
-  prove is_each_call_a_submit(items)
   report
 }
 
@@ -217,4 +219,89 @@ pub fn run_never_panics(items: [Int], options: Options) -> Report<Int, Text> {
   claim never panics
 
   batches.run(items, options, batch => Service.apply(batch))
+}
+
+pub fn resume_never_panics(
+  items: [Int],
+  edit report: Report<Int, Text>,
+  options: Options,
+  finding: Finding<Int>?,
+) {
+  require 0 <= report.total_calls <= 1 << 62
+  claim never panics
+
+  batches.resume(items, edit report, options, batch => Service.apply(batch), finding)
+}
+
+// No text causes a panic, either as it's read or when its job is resumed.
+pub fn text_never_causes_a_panic(
+  text: Str,
+  items: [Int],
+  options: Options,
+  finding: Finding<Int>?,
+) {
+  claim never panics
+
+  var report = Report<Int, Text>.from_text(text)
+  resume_never_panics(items, edit report, options, finding)
+}
+
+pub fn saving_loses_nothing(report: Report<Int, Text>) -> Report<Int, Text> {
+  // That a real report is never refused is only tested.
+  claim if succeeds { result == report }
+
+  Report.from_text(report.to_text())
+}
+
+// A whole job, of any number of runs, with any options and any findings. It ends at a refusal.
+pub fn job_keeps_the_rules(items: [Int], first: Options, later: [Options]) -> Report<Int, Text> {
+  // An item that succeeded is never submitted again.
+  claim before batches.submit(_, batch) {
+    every position in batch.start..batch.end { not was_accepted(position) }
+  }
+
+  // Nor is one that was in doubt, unless it was found not applied.
+  claim before batches.submit(_, batch) {
+    every position in batch.start..batch.end { not may_have_been_found_applied(position) }
+  }
+
+  // An item is only blamed if it was rejected alone, for that cause.
+  claim every position, outcome in result.outcomes {
+    if outcome is :failed(_) { batches.is_borne_out<Int, Int, Text>(position, outcome) }
+  }
+
+  var report = batches.run(items, first, batch => Service.apply(batch))
+  for options in later {
+    invariant report.outcomes.size == items.size
+    invariant every position in 0..items.size {
+      if was_accepted(position) or may_have_been_found_applied(position) {
+        report.outcomes[position] is :succeeded(_)
+      }
+    }
+
+    invariant every position in 0..items.size {
+      if report.recorded(position) is :failed(_) {
+        batches.is_borne_out<Int, Int, Text>(position, report.recorded(position))
+      }
+    }
+
+    finding = Service.look_up(report.unsettled().maybe_applied)
+    batches.resume(items, edit report, options, batch => Service.apply(batch), finding) catch _ {
+      break
+    }
+  }
+
+  report
+}
+
+spec fn was_accepted(position: Int) -> Bool {
+  any batches.submit<Int, Int, Text>(_, batch) returned answer {
+    batch.has(position) and answer is :accepted(outputs) and outputs.size == batch.end - batch.start
+  }
+}
+
+spec fn may_have_been_found_applied(position: Int) -> Bool {
+  any Service.look_up(in_doubt) returned finding {
+    in_doubt.has(position) and finding is not some(:not_applied)
+  }
 }

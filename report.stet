@@ -51,7 +51,7 @@ pub type Report<Output: Owned, Cause: Owned> {
   planner: Planner,
   has_kept_order: Bool,
 }
-  claim @bookmark.fits(@outcomes)
+  claim @bookmark.fits(@outcomes) and @bookmark.streak.all_distinct(position => position)
   claim @planner.accepted_since_failure() <= count_succeeded(@outcomes)
 
 Report is Equal

@@ -45,24 +45,136 @@ pub fn resume<Item, Output: Owned, Cause: Owned + Copy>(
   apply: fn([Item]) -> Answer<Output, Cause>,
   take finding: Finding<Output>? = none,
 ) fails Refusal {
+  spec earlier = old report
+  spec found = old finding
+
+  // It refuses just what it has to, and then makes no call and changes nothing.
+  claim succeeds
+    == (items.size == earlier.outcomes.size
+      and (earlier.has_kept_order or not options.keep_order)
+      and earlier.calls_for(found))
+  claim if fails { submit.calls.size == 0 and identical(report, earlier) }
+
+  // The budget and the count are this run's, and the new options hold from its first call.
+  claim submit.calls.size <= options.max_calls
+  claim if succeeds {
+    report.calls == submit.calls.size
+      and report.total_calls == earlier.total_calls + report.calls
+      and report.has_kept_order == (earlier.has_kept_order and options.keep_order)
+  }
+
+  claim before submit(_, batch) {
+    if options.max_batch_size is some(limit) { batch.end - batch.start <= limit }
+  }
+
+  // Only what was left to do is submitted, and nothing again once it may have been applied.
+  claim before submit<Item, Output, Cause>(given, _) { identical(given, items) }
+  claim before submit(_, batch) {
+    batch.end <= earlier.outcomes.size
+      and every position in batch.start..batch.end { earlier.leaves_to_do(position, found) }
+  }
+
+  claim before submit(_, batch) {
+    every submit<Item, Output, Cause>(_, sent) returned answer {
+      if may_have_applied(answer) { sent.end <= batch.start or batch.end <= sent.start }
+    }
+  }
+
+  // This run's calls bear out what became of those items. Each one that was found applied gets its
+  // own result, and all the others are remembered as they were.
+  claim report.outcomes.size == earlier.outcomes.size
+  claim if succeeds {
+    has_every_acceptance<Item, Output, Cause>(report.outcomes) and every position in 0..items.size {
+      if earlier.leaves_to_do(position, found) {
+        is_borne_out<Item, Output, Cause>(position, report.recorded(position))
+      } else {
+        earlier.settles_as(position, report.recorded(position), found)
+      }
+    }
+  }
+
+  // The streak carries over, and is judged by the new options.
+  spec carried = earlier.streak_to_carry(found)
+  claim if succeeds {
+    every position, outcome in report.outcomes {
+      (outcome is :failed(_))
+        == (report.recorded(position) is :failed(_)
+          and not (is_in_streak<Item, Output, Cause>(position, carried)
+            and has_long_streak<Item, Output, Cause>(items.size, options, extra: 0, carried)))
+    }
+  }
+
+  // A finished job stays as it is.
+  claim before submit(_, _) { not earlier.is_finished() }
+  claim every position, outcome in earlier.outcomes {
+    if earlier.is_finished() { identical(report.outcomes[position], outcome) }
+  }
+
+  claim terminates
+
   if report.refusal(items.size, options, finding) is some(refusal) { fail refusal }
 
   // The outcomes are moved and not copied, so a short run of a long job does little work.
-  last = replace(edit report, Report.empty())
-  var ledger = Ledger.reopen(take last.outcomes, take last.bookmark), planner = last.planner
-  match last.stop {
+  earlier_calls = report.total_calls
+  (ledger, planner) = replace(edit report, Report.empty()).reopen(options, finding)
+  prove if earlier.is_finished() {
+    ledger.remaining is none
+      and ledger.streak.is_empty()
+      and every position, outcome in earlier.outcomes {
+        identical(ledger.outcomes[position], outcome)
+      }
+  }
+
+  report = carry_on(items, ledger, planner, options, apply)
+  report.total_calls += earlier_calls
+}
+
+// Returns what the next run starts from.
+fn Report.reopen<Output: Owned, Cause: Owned + Copy>(
+  take self,
+  options: Options,
+  take finding: Finding<Output>?,
+) -> (Ledger<Output, Cause>, Planner) {
+  proved require @calls_for(finding)
+
+  claim never panics
+  claim result.0.outcomes.size == old @outcomes.size and is_ready(result.0, result.1, options)
+  claim result.0.streak == (old self).streak_to_carry(old finding)
+  claim every position, outcome in result.0.outcomes {
+    if (old self).leaves_to_do(position, old finding) {
+      is_open(outcome)
+    } else {
+      not is_open(outcome) and (old self).settles_as(position, outcome, old finding)
+    }
+  }
+
+  var ledger = Ledger.reopen(take @outcomes, take @bookmark), planner = @planner
+  match @stop {
     :finished => ledger.confirm_streak()
     :general_failure(_) => ledger.retry_streak()
     :out_of_calls | :unavailable(_) | :unknown(_) | :wrong_result_count(_) => {}
   }
 
-  if ledger.in_doubt is some(batch) {
-    ledger.mark_not_applied(batch)
-    if take finding is some(:applied(outputs)) { accept(edit ledger, edit planner, batch, outputs) }
+  prove ledger.has_distinct_streak() and ledger.in_doubt == (old self).bookmark.in_doubt
+  prove planner.accepted_since_failure() <= count_succeeded(ledger.outcomes)
+  prove every position, outcome in ledger.outcomes {
+    if (old self).leaves_to_do(position, none) {
+      is_open(outcome)
+    } else {
+      identical(outcome, (old self).recorded(position))
+    }
   }
 
-  planner.set_max_size(options.first_batch_size(items.size))
-  report = carry_on(items, ledger, planner, earlier_calls: last.total_calls, options, apply)
+  if ledger.in_doubt is some(batch) {
+    ledger.mark_not_applied(batch)
+    if take finding is some(:applied(outputs)) {
+      ledger.accept(batch, outputs)
+      planner.note_accepted(batch, ledger.remaining)
+    }
+  }
+
+  planner.set_max_size(options.first_batch_size(ledger.outcomes.size))
+  (ledger, planner)
 }
 
 fn Report.refusal(self, item_count: Size, options: Options, finding: Finding<Output>?) -> Refusal? {

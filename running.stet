@@ -2,26 +2,24 @@
 
 part of batches
 
-// Submits the ledger's open items until there's a reason to stop.
+// Submits the ledger's open items until there's a reason to stop. The report only counts these
+// calls.
 fn carry_on<Item, Output: Owned, Cause: Owned + Copy>(
   items: [Item],
   take ledger: Ledger<Output, Cause>,
   take planner: Planner,
-  earlier_calls: Int,
   options: Options,
   apply: fn([Item]) -> Answer<Output, Cause>,
 ) -> Report<Output, Cause> {
-  proved require ledger.outcomes.size == items.size and ledger.has_distinct_streak()
-  proved require ledger.in_doubt is none
-  proved require planner.max_size() == options.first_batch_size(items.size)
-  proved require planner.accepted_since_failure() <= count_succeeded(ledger.outcomes)
+  proved require ledger.outcomes.size == items.size and is_ready(ledger, planner, options)
 
   spec at_start = (old ledger).outcomes
   spec carried = (old ledger).streak
 
   // The budget is never exceeded, and a run only says that it's out of calls when it is.
   claim submit.calls.size <= options.max_calls
-  claim result.calls == submit.calls.size and result.total_calls == earlier_calls + result.calls
+  claim result.calls == submit.calls.size and result.total_calls == result.calls
+  claim result.has_kept_order == options.keep_order
   claim if result.stop is :out_of_calls { result.calls == options.max_calls }
 
   // A batch's positions are positions in the caller's list.
@@ -55,6 +53,12 @@ fn carry_on<Item, Output: Owned, Cause: Owned + Copy>(
   claim has_every_acceptance<Item, Output, Cause>(result.outcomes)
   claim (result.stop is :finished)
     == every outcome in result.outcomes { outcome is not :unsettled(_) }
+
+  // With nothing open, it makes no call, and can only excuse a streak.
+  claim before submit(_, _) { (old ledger).remaining is not none }
+  claim if (old ledger).remaining is none and carried.is_empty() {
+    every position, before in at_start { identical(result.outcomes[position], before) }
+  }
 
   // Nothing is submitted after an answer that ends the run, and `stop` reports just those answers.
   claim before submit(_, _) {
@@ -135,6 +139,9 @@ fn carry_on<Item, Output: Owned, Cause: Owned + Copy>(
   while stop is none and ledger.remaining is some(remaining) {
     decreases options.max_calls - calls + if stop is none { 1 } else { 0 }
     invariant calls == submit.calls.size and calls <= options.max_calls
+    invariant if (old ledger).remaining is none {
+      ledger.remaining is none and ledger.streak == carried
+    }
 
     // The reason to stop is true, and it says whether any item is in doubt.
     invariant stop is not some(:finished | :general_failure(_))
@@ -226,6 +233,7 @@ fn carry_on<Item, Output: Owned, Cause: Owned + Copy>(
         }
       }
 
+      prove batch.end <= items.size
       calls += 1
       stop = record(edit ledger, edit planner, batch, submit(items, batch, apply))
     }
@@ -244,7 +252,7 @@ fn carry_on<Item, Output: Owned, Cause: Owned + Copy>(
   Report {
     outcomes,
     calls,
-    total_calls: earlier_calls + calls,
+    total_calls: calls,
     stop: stop else :finished,
     bookmark,
     planner,
@@ -252,13 +260,15 @@ fn carry_on<Item, Output: Owned, Cause: Owned + Copy>(
   }
 }
 
-// This is the only call of `apply`. The claims of `run` are about the calls of this function, and
+// This is the only call of `apply`. The claims of a run are about the calls of this function, and
 // proved.stet ties those to the calls of `apply`.
 internal fn submit<Item, Output: Owned, Cause: Owned>(
   items: [Item],
   batch: Span,
   apply: fn([Item]) -> Answer<Output, Cause>,
 ) -> Answer<Output, Cause> {
+  require batch.end <= items.size
+
   apply(items[batch.start..batch.end])
 }
 
@@ -270,9 +280,11 @@ fn record<Output: Owned, Cause: Owned>(
   take answer: Answer<Output, Cause>,
 ) -> Stop<Cause>? {
   proved require ledger.is_all_open(batch) and ledger.in_doubt is none
+  proved require planner.accepted_since_failure() <= count_succeeded(ledger.outcomes)
   proved require batch.size() == 1
     or (ledger.remaining is some(span) and batch.start == span.start and planner.allows(batch))
 
+  claim never panics
   claim (result is not none) == ends_run(batch, old answer)
   claim if result is some(stop) { reports(stop, batch, old answer) }
 
@@ -317,7 +329,9 @@ fn record<Output: Owned, Cause: Owned>(
         return :wrong_result_count(ResultCount { expected: batch.size(), returned: outputs.size })
       }
 
-      accept(edit ledger, edit planner, batch, outputs)
+      ledger.accept(batch, outputs)
+      prove planner.accepted_since_failure() + batch.size() <= ledger.outcomes.size
+      planner.note_accepted(batch, ledger.remaining)
     }
     :rejected(cause) => {
       ledger.reject(batch, cause)
@@ -335,16 +349,4 @@ fn record<Output: Owned, Cause: Owned>(
   }
 
   none
-}
-
-fn accept<Output: Owned, Cause: Owned>(
-  edit ledger: Ledger<Output, Cause>,
-  edit planner: Planner,
-  batch: Span,
-  take outputs: List<Output>,
-) {
-  proved require ledger.is_all_open(batch) and outputs.size == batch.size()
-
-  ledger.accept(batch, outputs)
-  planner.note_accepted(batch, ledger.remaining)
 }
