@@ -1,5 +1,5 @@
 // Runs lists of five million items through the built package, in the shapes that cost it the most.
-import batches { Answer, Options }
+import batches { Answer, Options, Report }
 
 const count = 5_000_000
 
@@ -29,6 +29,33 @@ fn check(shape: Str, options: Options, is_bad: fn(Int) -> Bool) {
     )
     and report.results().size + report.failures().values().sum(group => group.size) == count
   if not is_right { fail WrongReport { shape } }
+
+  // A job mustn't walk or copy the whole list for each run.
+  short = Options { ..options, max_calls: 30 }
+  resumed = Clock.monotonic()
+  var job = batches.run(items, short, batch => answer(batch, is_bad))
+  while job.stop is :out_of_calls {
+    batches.resume(items, edit job, short, batch => answer(batch, is_bad))
+    if Clock.monotonic() - resumed > time_limit { fail TooSlow { shape } }
+  }
+
+  Console.print("  in runs of 30 calls: {Clock.monotonic() - resumed}")
+  if job.outcomes != report.outcomes or job.total_calls != report.calls {
+    fail WrongReport { shape }
+  }
+}
+
+// All but the last item are in the streak, which is the most that a report can have to remember.
+fn check_saving(shape: Str, options: Options) {
+  items = List.filled_by(count, item => item)
+  report = batches.run(items, options, batch => answer(batch, _ => true))
+  started = Clock.monotonic()
+  text = report.to_text()
+  read = Report<Int, Int>.from_text(text)
+  elapsed = Clock.monotonic() - started
+  Console.print("{shape}: {text.size} bytes written and read in {elapsed}")
+  if elapsed > 3 * time_limit { fail TooSlow { shape } }
+  if read != report { fail WrongReport { shape } }
 }
 
 fn main() {
@@ -44,4 +71,8 @@ fn main() {
     item => item < count / 3 or item >= count - count / 10,
   )
   check("all bad", Options { ..options, give_up_after: none }, _ => true)
+
+  singly = Options { ..options, max_calls: count - 1, max_batch_size: 1 }
+  check_saving("a long streak", Options { ..singly, keep_order: true, give_up_after: none })
+  check_saving("a long streak that's excused", Options { ..singly, give_up_after: count - 1 })
 }
