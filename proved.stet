@@ -5,6 +5,7 @@
 // are about the calls that the caller's function really gets. They're spread over several
 // functions, since that keeps each proof small.
 
+import json
 import ./batches { Answer, Finding, Options, Report, Unsettled }
 import ./ledger { Span }
 
@@ -242,15 +243,15 @@ pub fn text_never_causes_a_panic(
 ) {
   claim never panics
 
-  var report = Report<Int, Text>.from_text(text)
+  var report = json.decode_saved<Report<Int, Text>>(text)
   resume_never_panics(items, edit report, options, finding)
 }
 
-pub fn saving_loses_nothing(report: Report<Int, Text>) -> Report<Int, Text> {
-  // That a real report is never refused is only tested.
-  claim if succeeds { result == report }
+pub fn saving_loses_nothing(report: Report<Int, Text>) -> Report<Int, Text>? {
+  // Writing these parts as JSON is only tested, and so is that a real report is never refused.
+  claim if result is some(restored) { restored == report }
 
-  Report.from_text(report.to_text())
+  Report<Int, Text>.from_stand_in(report.stand_in())
 }
 
 // A whole job, of any number of runs, with any options and any findings. It ends at a refusal.

@@ -1,22 +1,8 @@
-// Writes a report as JSON, and reads one back if it could have come from a job.
+// Writes a report as JSON, and reads one back unless it contradicts itself.
 
 part of batches
 
-// Why a text can't be read as a report.
-pub type Unreadable =
-  // It's cut short or isn't a report, or its results or causes are of other types.
-  | malformed(json.Error)
-  | contradictory
-
-Unreadable is Shown {
-  fn text(self) -> LogLine {
-    match self {
-      :malformed(problem) => "the text isn't a whole report: {problem}"
-      :contradictory => "the report contradicts itself"
-    }
-  }
-}
-
+// All that's needed to resume a job, except for its items.
 data SavedReport<Output: Owned, Cause: Owned> {
   stop: Stop<Cause>,
   calls: Size,
@@ -29,50 +15,47 @@ data SavedReport<Output: Owned, Cause: Owned> {
   outcomes: List<Outcome<Output, Cause>>,
 }
 
-SavedReport<Output: Owned + Json, Cause: Owned + Json> is Json
-Stop<Cause: Owned + Json> is Json
+pub Report<Output: Owned + Copy + Json, Cause: Owned + Copy + Json> is Json
+pub Stop<Cause: Owned + Json> is Json
 
-// Returns all that's needed to resume the job, except for its items.
-pub fn Report.to_text<Output: Owned + Copy + Json, Cause: Owned + Copy + Json>(self) -> Text {
-  json.encode(SavedReport {
-    stop: @stop,
-    calls: @calls,
-    total_calls: @total_calls,
-    has_kept_order: @has_kept_order,
-    planner: @planner,
-    in_doubt: @bookmark.in_doubt,
-    streak: @bookmark.streak,
-    excused: @bookmark.excused,
-    outcomes: @outcomes,
-  })
-}
-
-// Reads what `to_text` wrote.
-pub fn Report.from_text<Output: Owned + Json, Cause: Owned + Json>(
-  text: Str,
-) -> Report<Output, Cause> fails Unreadable {
-  saved = json.decode_saved<SavedReport<Output, Cause>>(text) catch problem {
-    fail :malformed(problem)
+pub Report<Output: Owned + Copy + Json, Cause: Owned + Copy + Json> is StandIn {
+  fn stand_in(self) -> SavedReport<Output, Cause> {
+    SavedReport {
+      stop: @stop,
+      calls: @calls,
+      total_calls: @total_calls,
+      has_kept_order: @has_kept_order,
+      planner: @planner,
+      in_doubt: @bookmark.in_doubt,
+      streak: @bookmark.streak,
+      excused: @bookmark.excused,
+      outcomes: @outcomes,
+    }
   }
 
-  bookmark = Bookmark.of(saved.outcomes, take saved.streak, take saved.excused, saved.in_doubt)
-    else fail :contradictory
-  if not could_have_planned(saved.planner, saved.outcomes) { fail :contradictory }
+  rejection = "must be a report that doesn't contradict itself"
 
-  report = Report {
-    outcomes: take saved.outcomes,
-    calls: saved.calls,
-    total_calls: saved.total_calls,
-    stop: take saved.stop,
-    bookmark,
-    planner: saved.planner,
-    has_kept_order: saved.has_kept_order,
+  fn from_stand_in(take saved: SavedReport<Output, Cause>) -> Report<Output, Cause>? {
+    claim if result is some(read) { 0 <= read.total_calls <= 1 << 56 }
+
+    bookmark =
+      try Bookmark.of(saved.outcomes, take saved.streak, take saved.excused, saved.in_doubt)
+    if not could_have_planned(saved.planner, saved.outcomes) { return none }
+
+    report = Report {
+      outcomes: take saved.outcomes,
+      calls: saved.calls,
+      total_calls: saved.total_calls,
+      stop: take saved.stop,
+      bookmark,
+      planner: saved.planner,
+      has_kept_order: saved.has_kept_order,
+    }
+
+    is_consistent =
+      report.has_true_stop() and report.has_enough_calls() and report.has_possible_order()
+    if is_consistent { report } else { none }
   }
-
-  is_consistent =
-    report.has_true_stop() and report.has_enough_calls() and report.has_possible_order()
-  if not is_consistent { fail :contradictory }
-  report
 }
 
 fn could_have_planned<Output: Owned, Cause: Owned>(

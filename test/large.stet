@@ -1,5 +1,6 @@
 // Runs lists of five million items through the built package, in the shapes that cost it the most.
 import batches { Answer, Options, Report }
+import json
 
 const count = 5_000_000
 
@@ -50,8 +51,8 @@ fn check_saving(shape: Str, options: Options) {
   items = List.filled_by(count, item => item)
   report = batches.run(items, options, batch => answer(batch, _ => true))
   started = Clock.monotonic()
-  text = report.to_text()
-  read = Report<Int, Int>.from_text(text)
+  text = json.encode(report)
+  read = json.decode_saved<Report<Int, Int>>(text)
   elapsed = Clock.monotonic() - started
   Console.print("{shape}: {text.size} bytes written and read in {elapsed}")
   if elapsed > 3 * time_limit { fail TooSlow { shape } }

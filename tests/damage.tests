@@ -1,6 +1,7 @@
 // Saved text that has been cut short or changed.
 
 import batches { Finding, Options, Report }
+import json
 import random
 import ./importer { accept, ample_budget, positions, reject_if_any }
 
@@ -10,7 +11,7 @@ const searching = `{"stop":"out_of_calls","calls":4,"total_calls":4,"has_kept_or
 const probing = `{"stop":{"unknown":"late"},"calls":4,"total_calls":4,"has_kept_order":false,"planner":{"sizer":{"max_size":1,"typical_gap":1,"accepted_since_failure":0},"trusts_hints":true},"in_doubt":{"start":4,"end":5},"streak":[1,2],"excused":[[1,"one"],[2,"two"]],"outcomes":[{"succeeded":0},{"unsettled":"not_applied"},{"unsettled":"not_applied"},{"unsettled":"not_applied"},{"unsettled":"maybe_applied"}]}`
 const given_up = `{"stop":{"general_failure":"one"},"calls":2,"total_calls":2,"has_kept_order":true,"planner":{"sizer":{"max_size":1,"typical_gap":1,"accepted_since_failure":0},"trusts_hints":true},"streak":[0,1],"excused":[[0,"zero"],[1,"one"]],"outcomes":[{"unsettled":"not_applied"},{"unsettled":"not_applied"}]}`
 
-fn read(text: Str) -> Report<Int, Text> { Report.from_text(text) }
+fn read(text: Str) -> Report<Int, Text> { json.decode_saved<Report<Int, Text>>(text) }
 
 test "a job goes on from text that this version wrote" {
   var report = read(probing)
@@ -28,8 +29,8 @@ test "a job goes on from text that this version wrote" {
 
 test "text that's cut short anywhere is refused" {
   text = each(searching, probing, given_up)
-  expect read(text).to_text() == text
-  for size in 0..text.size { expect read(text[..size]) fails :malformed(_) }
+  expect json.encode(read(text)) == text
+  for size in 0..text.size { expect read(text[..size]) fails json.Error { .. } }
 }
 
 test "text that isn't a report is refused" {
@@ -47,11 +48,12 @@ test "text that isn't a report is refused" {
     searching.replace(`"streak":[2]`, `"streak":[-1]`),
   )
 
-  expect read(text) fails :malformed(_)
+  expect read(text) fails json.Error { .. }
 }
 
 fn check_contradiction(text: Str, part: Str, changed: Str) {
-  expect read(text.replace(part, changed)) fails :contradictory
+  expect read(text.replace(part, changed)) fails problem
+    and "{problem}".contains("contradict itself")
 }
 
 test "a reason to stop that doesn't fit the outcomes is refused" {

@@ -1,6 +1,7 @@
 // A batch function for the tests. Its items are their own positions, and it keeps each batch.
 
 import batches { Answer, BatchSize, Finding, Options, Report }
+import json
 
 pub const plenty = Options { max_calls: 1_000_000, keep_order: true }
 
@@ -45,7 +46,7 @@ pub fn Import.resume(
 
 // Returns what another process would read.
 pub fn read_back(report: Report<Int, Text>) -> Report<Int, Text> {
-  read = Report<Int, Text>.from_text(report.to_text())
+  read = json.decode_saved<Report<Int, Text>>(json.encode(report))
   expect read == report
   read
 }

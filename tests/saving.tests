@@ -8,8 +8,8 @@ test "a job that's saved after each call submits the batches of one run" {
   var submitted = copy job.submitted
   for _ in 1..=21 {
     expect job.report.stop is :out_of_calls
-    text = job.report.to_text()
-    expect Report<Int, Text>.from_text(text[..text.size / 2]) fails :malformed(_)
+    text = json.encode(job.report)
+    expect json.decode_saved<Report<Int, Text>>(text[..text.size / 2]) fails json.Error { .. }
 
     job.report = read_back(job.report)
     job.resume(options, batch => reject_if_any(batch, item => item == 0))
@@ -26,7 +26,7 @@ test "the text doesn't hold the items" {
     plenty,
     _ => each(:accepted([1]), :rejected("bad"), :unknown("late")),
   )
-  expect not report.to_text().contains("secret")
+  expect not json.encode(report).contains("secret")
 }
 
 type Problem = duplicate | too_long(Int)
@@ -43,7 +43,7 @@ fn check_types<Output: Owned + Copy + Equal + Json, Cause: Owned + Copy + Equal 
     :rejected(cause)
   })
 
-  expect Report<Output, Cause>.from_text(report.to_text()) == report
+  expect json.decode_saved<Report<Output, Cause>>(json.encode(report)) == report
 }
 
 test "results and causes of any type that's Json read back" {
