@@ -104,6 +104,19 @@ pub fn resume<Item, Output: Owned, Cause: Owned + Copy>(
     }
   }
 
+  // The reason to stop is true, as it is of a first run.
+  claim if succeeds {
+    agrees_with_answers<Item, Output, Cause>(report.stop)
+      and (report.stop is :finished)
+        == (every outcome in report.outcomes { outcome is not :unsettled(_) })
+      and (report.stop is :unknown(_) | :wrong_result_count(_))
+        == (any outcome in report.outcomes { outcome is :unsettled(:maybe_applied) })
+  }
+
+  claim if succeeds and report.stop is :out_of_calls {
+    report.calls == options.max_calls and options.max_calls < options.ample_budget(items.size)
+  }
+
   // A finished job stays as it is.
   claim before submit(_, _) { not earlier.is_finished() }
   claim every position, outcome in earlier.outcomes {
