@@ -1,5 +1,5 @@
 # batches
-One bad row can make a bulk import reject a thousand good ones. This package takes your items and a function that accepts or rejects a whole batch. It splits the rejected batches to find the culprits, gets the rest through, and tells you how every item ended, within a budget of calls.
+One bad row can make a bulk import reject a thousand good ones. This package takes your items and a function that accepts or rejects a whole batch. It splits the rejected batches to find the culprits, gets the rest through, and tells you how every item ended, within a budget of calls. If a run stops early, you can save its report and resume from it.
 
 Add it with `stet add DIR local/batches`, where DIR is this folder.
 
@@ -25,7 +25,7 @@ fn main() {
   if report.stop is not :finished {
     unsettled = report.unsettled()
     Console.print("Stopped early: {report.stop}")
-    Console.print("Retry {unsettled.not_applied}, and look up {unsettled.maybe_applied}")
+    Console.print("Left to do: {unsettled.not_applied}. In doubt: {unsettled.maybe_applied}")
   }
 }
 ```
@@ -51,29 +51,84 @@ The function may be a closure, wait and use ports. It can't fail, since you'd lo
 ## Options
 | Option | Default | Meaning |
 |-|-|-|
-| `max_calls` | required | The most times that your function is called. |
+| `max_calls` | required | The most times that your function is called in this run. |
 | `keep_order` | required | Whether items have to be applied in input order. If not, a long stretch of bad items can be told from an outage. |
 | `max_batch_size` | none | The most items in a batch. Set it if your service has a limit, since a run doesn't learn one, and takes several times the calls without it. |
 | `give_up_after` | 20 | How many items in a row have to fail alone for the failures to look general. With `none`, every item is tried. |
 
-When failures look general, a run that keeps the order stops at once. Any other first tries up to eight items spread over the rest of the list, and carries on if one is accepted. If it stops, the items of that streak are unsettled and not failed. If they really are bad, run them again with a larger `give_up_after`, or `none`.
+When failures look general, a run that keeps the order stops at once. Any other first tries up to eight items spread over the rest of the list, and carries on if one is accepted. If it stops, the items of that streak are unsettled and not failed. If they really are bad, resume with a larger `give_up_after`, or `none`.
 
 The first batch is as large as it may be. Batches then shrink as failures come closer together, and double while none do. One bad item in a thousand takes at most 20 calls, or 9 with a right hint. In the tests, scattered failures take at least a fifth fewer calls than plain halving, and under 1.2 calls an item even when half are bad.
 
 ## The report
-Positions are indexes into your list.
+Positions are indexes into your list. Its fields are read-only.
 
 | | |
 |-|-|
 | `outcomes` | For each item, in input order: `:succeeded(result)`, `:failed(cause)` or `:unsettled(effect)`. |
 | `results()` | The position and result of each item that succeeded, in input order. |
 | `failures()` | A Map from each cause to the positions of its items. |
-| `unsettled()` | The positions that are `not_applied`, which are safe to run again, and those that are `maybe_applied`, which you should look up first. |
-| `calls` | How many calls were made. |
+| `unsettled()` | The positions that are `not_applied`, which are safe to send again, and those that are `maybe_applied`, which you should look up first. |
+| `into_outcomes()` | Gives up the report for its outcomes, if you need to take results that can't be copied. |
+| `calls` | How many calls this run made. |
+| `total_calls` | How many the whole job has made. |
 | `stop` | `:finished`, `:out_of_calls`, `:general_failure(cause)`, `:unavailable(cause)`, `:unknown(cause)` or `:wrong_result_count(counts)`. It prints as a message. |
 
+## Resuming and saving
+A *job* is a run and the runs that resume it. `resume` takes the same whole list and the last report, and replaces that report with a new one on the whole list. With `parse_all` from above:
+
+```stet
+import io
+import json
+import local/batches { Answer, Options, Report }
+
+const input: List<Text> = ["10", "20", "thirty", "40"]
+const options = Options { max_calls: 2, keep_order: true }
+
+fn start() {
+  report = batches.run(input, options, parse_all)
+  io.save("job.json", json.encode(report))
+  Console.print("{report.stop}, after {report.total_calls} calls")
+}
+
+// This may be another process, on another day.
+fn go_on() {
+  var report = json.decode_saved<Report<Int, Text>>(io.read("job.json"))
+  batches.resume(input, edit report, options, parse_all)
+  io.save("job.json", json.encode(report))
+  Console.print("{report.stop}, after {report.total_calls} calls")
+}
+
+fn main() {
+  start()
+  go_on()
+}
+```
+```
+the budget of calls ran out, after 2 calls
+every item is settled, after 4 calls
+```
+
+**You have to bring the same items and the newest report.** Only the list's length is checked, and an older report would have items applied again. **A process that dies during a run loses that run's record,** so its last saved report doesn't know what that run applied.
+
+A report is `Json` if your results and causes are. The text doesn't hold your items. Text that's cut short, isn't a report or contradicts itself fails with a `json.Error`. There's no checksum, so an edit that leaves it consistent isn't noticed.
+
+**What carries over:** the batch size, a search that's under way, the trust in hints, the streak of lone failures and the trying of items further on. So failed items become unsettled if their streak later looks general, and a streak that was left unsettled is blamed once an item further on is accepted. But after `:general_failure` the streak starts from nothing, and its items are tried again. New options hold from the run's first call. Resuming a finished job makes no call and changes no outcome.
+
+**If a batch is in doubt,** look up the items in `unsettled().maybe_applied`, and pass what you found as a last argument. `:applied(results)`, with a result for each item in order, counts as if the batch had been accepted. `:not_applied` counts as if the service had been unavailable. A finding costs no call, and is recorded even with a budget of zero.
+
+`resume` fails with a `Refusal` in these cases. It then makes no call, and leaves the report as it was.
+
+| Refusal | Why |
+|-|-|
+| `:wrong_item_count(counts)` | The list has another length. |
+| `:order_not_kept` | `keep_order` is set, and an earlier run went without it. |
+| `:finding_needed` | A batch is in doubt, and you gave no finding. |
+| `:nothing_in_doubt` | You gave a finding, and no batch is in doubt. |
+| `:wrong_result_count(counts)` | The finding doesn't have one result for each item in doubt. |
+
 ## What's proved
-These hold for any list and options, whatever your function answers.
+These hold for any list and options, whatever your function answers. They're about a first run, except under the last three headings.
 
 **The calls**
 - Your function is never called more often than the budget allows, and `calls` is the true count.
@@ -101,14 +156,34 @@ These hold for any list and options, whatever your function answers.
 - Say that yours rejects just the batches that have a bad item, with any hints, and accepts the rest with a result for each item. If there are fewer bad items than `give_up_after`, or that's `none`, every good item succeeds and every bad one fails.
 - If yours rejects everything, and there are at least `give_up_after` items, the run says `:general_failure` and they're all `not_applied`.
 
+**A resumed run**
+- It's refused in just the five cases above, and then makes no call and changes nothing.
+- It keeps to its own budget and `max_batch_size`, `calls` is its true count, and `total_calls` grows by that. It ends, and doesn't panic short of 2^62 calls in the job.
+- It only submits items that were still to do, were found not applied, or were in the streak of a general failure. It submits none again once it may have been applied.
+- Those items succeed or fail only as its calls bear out. One that was found applied gets its own result. Every other keeps its result, or the cause that it was rejected for.
+- An item that was rejected alone, and isn't being tried again, is blamed unless it's in a streak that looks general by the new options. The streak is counted across runs.
+- `stop` passes on any answer that ends the run, and makes none up. It's `:finished` exactly when no item is unsettled, and tells you exactly when an item is in doubt. It's only `:out_of_calls` when they've all been used, and never with an ample budget.
+- Resuming a finished job makes no call and changes no outcome.
+
+**A whole job,** of any number of runs, with any options and findings
+- An item that succeeded is never submitted again. Nor is one that was reported in doubt, unless you found it not applied.
+- An item fails only if it was rejected alone, and has a cause that was given then.
+
+**Saving**
+- No text causes a panic, either as it's read or in the run that resumes it.
+- The parts that are saved leave nothing out: a report that's restored from them equals the original.
+
 ### Where the proofs stop
 - They're checked for Int items, Int results and Text causes, with a function that may answer anything (proved.stet). The same code runs for your types.
-- They take your function's word for what it applied, and are about one run. Equal items at different positions are different items.
+- They take your function's word for what it applied, and yours for what you found. Equal items at different positions are different items.
 - An outage that's answered with `:rejected` can get good items blamed, and the run may still say `:finished`. That happens if the outage, the list or the budget ends before `give_up_after` items have failed alone, or if the outage ends while items further on are being tried. Answer `:unavailable` when you can tell.
 
 ## What's only tested
+- That however a job is cut up by budgets, unavailability, lost replies or saving, it submits the same batches and ends with the same outcomes as one uncut run with the same other options and answers. Only batches that were unavailable or found not applied are repeated.
+- That a job with `keep_order` keeps it from one run to the next, when a resumed run gives up, and which refusal is given.
+- That a real report's text reads back as that report, and which texts are refused.
 - The numbers of calls under Options, with right, wrong and no hints, and how batches shrink and grow.
 - Which items are tried further on, and that those get a run past a long stretch of bad items.
 - That running the `not_applied` items again loses none and applies none twice, when replies can be lost. With `keep_order`, none of them comes before an item that was applied.
 - The order of the causes in `failures()`, and the messages that `stop` prints.
-- That the package's own work grows in proportion to the list. Five million items take it under a second.
+- That the package's own work grows in proportion to the list. Five million items take it under a second, even in runs of 30 calls, and a few seconds to write and read back. Saving, a finding and resuming after a general failure can each go over the whole list.
