@@ -1,11 +1,10 @@
 # Notes
 
 ## Open questions
-- **Should a larger `max_batch_size` be used at once?** The ticket says that new options hold from the first call, and also that the batch size carries over. Here a smaller limit holds at once, and under a larger one, batches grow from the size that they had reached.
-- **Should a smaller `give_up_after` leave room for items further on?** Here a job without `keep_order` gives up when its streak is eight over the limit, as a run always has. So a streak that's already over the new limit gets fewer of those tries, or none. Resuming again starts the streak afresh.
+- **What should naming an item that was already applied do?** The ticket says that each named item goes back to not applied and is submitted. That would apply it twice, against rule 2, so here the resumption is refused with `:already_applied`. That covers an item that succeeded, and one in doubt whose finding is "applied". Passing over it would keep the rule too, but the caller would think that the correction was in.
 
 ## Rules that must always hold
-A job is a run and the runs that resume it.
+A job is a run and the runs that resume it. To name an item is to ask, when resuming, for it to be tried again.
 
 1. Each of my items ends as exactly one of succeeded, failed or unsettled, and the report says truly which.
 2. Across my whole job, no item is applied twice. One that went through is never submitted again, and one that may have is only submitted again once I've found it not applied.
@@ -14,23 +13,29 @@ A job is a run and the runs that resume it.
 5. Each result belongs to its own item, and they come back in input order.
 6. A few bad items don't keep the good ones out, and failures that look general get nothing blamed.
 7. `stop` gives the true reason that my run ended, so it tells me whenever an item is in doubt.
-8. However my job is cut up by budgets, unavailability, lost replies or saving, it submits the same batches and ends with the same outcomes as one uncut run with the same other options and answers. Only batches that were unavailable or found not applied are repeated.
+8. However my job is cut up by budgets, unavailability, lost replies or saving, it submits the same batches and ends with the same outcomes as one uncut run with the same other options and answers. Only batches that were unavailable or found not applied are repeated. If I name items, that holds from the run that names them until I next name any.
 9. A refusal to resume makes no call, and leaves my report as it was.
 10. Saved text that's cut short, isn't a report or contradicts itself is refused, and never causes a panic.
+11. Once I've named an item, it's never blamed for a rejection from before I named it.
 
 ## Other rules
 - A batch is never empty, and is always a run of neighboring items. Calls are made one at a time.
 - If nobody knows whether a batch was applied, its items are unsettled and marked as maybe applied, and the run stops.
 - Failures look general when `give_up_after` items in a row have failed alone, with nothing accepted in between. Their causes aren't compared. So that many truly bad items at the end of a list stay unsettled, as does the rest of the list after them with `keep_order`, until the job is resumed with a larger limit.
-- An item that was rejected alone isn't tried again, unless the job stops for general failure with that item in its streak. So an outage that's answered with `:rejected` and then ends can get good items blamed: by default up to 19, or 27 without `keep_order`.
+- An item that was rejected alone isn't tried again, unless it's named, or the job stops for general failure with that item in its streak. So an outage that's answered with `:rejected` and then ends can get good items blamed: by default up to 19, or 27 without `keep_order`.
 - A job doesn't learn a service's limit on the size of a batch. The caller sets `max_batch_size`.
+- A smaller `max_batch_size` holds at once. Under a larger one, batches grow from the size that they had reached.
 - Each caller chooses whether items may be applied out of order, with `keep_order`. A run without it counts as having gone without the order, even if it made no call.
 - A batch that's accepted with the wrong number of results stops the run, and its items are marked as maybe applied. It takes a finding like any other batch in doubt, and "not applied" is believed.
 - A hint that's outside its batch is ignored. Once a hint has misled a search, later ones are ignored until one turns out to have been right.
 - If a batch is rejected but all its parts are accepted, nothing is blamed, and it counts as one failure when batches are sized.
 - A streak that looks general is left unsettled even if the budget or another answer stops the run while items further on are being tried. `stop` then gives that other reason.
 - A streak that's carried over is judged by the new options even with a budget of zero. If it no longer looks general, its items are blamed without being sent again. If it now does, the run may stop for general failure without a call.
+- A job without `keep_order` gives up when its streak is eight over the limit. So a carried streak that's already over a smaller `give_up_after` gets fewer tries further on, or none. Resuming again starts the streak afresh.
+- A named item leaves the streak, and what's left is judged like any streak that's carried over. So naming some items of a streak that looked general can get the others blamed.
+- Naming an item that's already left to do changes nothing for it. That includes one in doubt whose finding is "not applied".
+- A search that's under way goes on after the named items before it, unless a batch of several of those is rejected, which starts a new search.
 - If items further on are tried while a search is under way, the search goes on afterward, unless one of its own items was among those that failed.
-- If there are several reasons to refuse a resumption, the list's length comes first, then the order, then the finding. A finished job is refused like any other.
+- If there are several reasons to refuse a resumption, the list's length comes first, then an order that was given up, then the finding. After those come a named position outside the list, naming with `keep_order`, and a named item that was applied. A refusal for a position gives the first such one that was named. A finished job is refused like any other.
 - A run that settles its last item with its last call, or with a finding, has finished, and isn't out of calls.
 - `failures()` lists the causes in the order of their first items, and each one's positions in input order.
