@@ -204,6 +204,29 @@ pub fn Ledger.retry_streak(edit self) {
   @remaining = trimmed(whole_list(@outcomes.size), @outcomes)
 }
 
+// Opens these items again, and takes them out of the streak.
+pub fn Ledger.retry(edit self, positions: [Int]) {
+  proved require every position in positions {
+    0 <= position < @outcomes.size and @outcomes[position] is :failed(_) | :unsettled(:not_applied)
+  }
+
+  // Most runs name nothing, and mustn't pay for a walk over the streak or lose their shortcuts.
+  if positions.is_empty() { return }
+
+  for position in positions {
+    @outcomes[position] = :unsettled(:not_applied)
+    @remaining = widened(@remaining, position)
+  }
+
+  @streak.retain(position => @outcomes[position] is :failed(_))
+  @shortcuts.clear()
+}
+
+fn widened(remaining: Span?, position: Size) -> Span {
+  span = remaining else return Span { start: position, end: position + 1 }
+  Span { start: min(span.start, position), end: max(span.end, position + 1) }
+}
+
 // Drops the items that aren't open from both ends of a span.
 fn trimmed<Output: Owned, Cause: Owned>(
   remaining: Span?,

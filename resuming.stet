@@ -20,6 +20,12 @@ pub type Refusal =
   | nothing_in_doubt
   // The finding doesn't have one result for each item in doubt.
   | wrong_result_count(Mismatch)
+  // This position was named to be tried again, and is outside the list.
+  | no_such_position(Int)
+  // Items were named with `keep_order` set, and could be applied after later ones.
+  | retry_breaks_order
+  // The item at this position was named, and it has succeeded or the finding says it was applied.
+  | already_applied(Int)
 
 pub data Mismatch { expected: Size, given: Size }
 
@@ -31,19 +37,24 @@ Refusal is Shown {
       :finding_needed => "a batch is in doubt, and needs a finding"
       :nothing_in_doubt => "a finding was given, but no batch is in doubt"
       :wrong_result_count(count) => "a batch of {count.expected} was found applied with {count.given.with_noun("result", "results")}"
+      :no_such_position(position) => "position {position} is outside the list"
+      :retry_breaks_order => "items can't be tried again in a run that keeps the order"
+      :already_applied(position) => "item {position} was applied, and can't be tried again"
     }
   }
 }
 
 // Carries on from where `report` stopped, with all that its job has learned, and puts the new
-// report in its place. `items` has to be the same whole list. A refusal leaves the report as it
-// was.
+// report in its place. `items` has to be the same whole list, with any corrected items in their old
+// places. `retry` names the positions to try again, in any order, and their causes are forgotten. A
+// refusal leaves the report as it was.
 pub fn resume<Item, Output: Owned, Cause: Owned + Copy>(
   items: [Item],
   edit report: Report<Output, Cause>,
   options: Options,
   apply: fn([Item]) -> Answer<Output, Cause>,
   take finding: Finding<Output>? = none,
+  retry: [Int] = [],
 ) fails Refusal {
   spec earlier = old report
   spec found = old finding
@@ -126,10 +137,11 @@ pub fn resume<Item, Output: Owned, Cause: Owned + Copy>(
   claim terminates
 
   if report.refusal(items.size, options, finding) is some(refusal) { fail refusal }
+  if report.retry_refusal(retry, options, finding) is some(refusal) { fail refusal }
 
   // The outcomes are moved and not copied, so a short run of a long job does little work.
   earlier_calls = report.total_calls
-  (ledger, planner) = replace(edit report, Report.empty()).reopen(options, finding)
+  (ledger, planner) = replace(edit report, Report.empty()).reopen(options, finding, retry)
   prove if earlier.is_finished() {
     ledger.remaining is none
       and ledger.streak.is_empty()
@@ -147,6 +159,7 @@ fn Report.reopen<Output: Owned, Cause: Owned + Copy>(
   take self,
   options: Options,
   take finding: Finding<Output>?,
+  retry: [Int],
 ) -> (Ledger<Output, Cause>, Planner) {
   proved require @calls_for(finding)
 
@@ -186,6 +199,7 @@ fn Report.reopen<Output: Owned, Cause: Owned + Copy>(
     }
   }
 
+  ledger.retry(retry)
   planner.set_max_size(options.first_batch_size(ledger.outcomes.size))
   (ledger, planner)
 }
@@ -202,6 +216,33 @@ fn Report.refusal(self, item_count: Size, options: Options, finding: Finding<Out
     :applied(outputs) if outputs.size != batch.size() =>
       :wrong_result_count(Mismatch { expected: batch.size(), given: outputs.size })
     :applied(_) | :not_applied => none
+  }
+}
+
+fn Report.retry_refusal(
+  self,
+  retry: [Int],
+  options: Options,
+  finding: Finding<Output>?,
+) -> Refusal? {
+  if retry.first_where(position => not (0 <= position < @outcomes.size)) is some(position) {
+    return :no_such_position(position)
+  }
+
+  if options.keep_order and not retry.is_empty() { return :retry_breaks_order }
+
+  // Submitting such an item would apply it twice.
+  :already_applied(try retry.first_where(position => was_applied(@outcomes[position], finding)))
+}
+
+fn was_applied<Output: Owned, Cause: Owned>(
+  outcome: Outcome<Output, Cause>,
+  finding: Finding<Output>?,
+) -> Bool {
+  match outcome {
+    :succeeded(_) => true
+    :unsettled(:maybe_applied) => finding is not some(:not_applied)
+    :failed(_) | :unsettled(:not_applied) => false
   }
 }
 

@@ -75,4 +75,7 @@ test describe {
   :nothing_in_doubt                                       => "a finding was given, but no batch is in doubt"
   :wrong_item_count(Mismatch { expected: 6, given: 5 })   => "the report is on 6 items, but the list has 5"
   :wrong_result_count(Mismatch { expected: 2, given: 1 }) => "a batch of 2 was found applied with 1 result"
+  :no_such_position(-1)                                   => "position -1 is outside the list"
+  :retry_breaks_order                                     => "items can't be tried again in a run that keeps the order"
+  :already_applied(3)                                     => "item 3 was applied, and can't be tried again"
 }

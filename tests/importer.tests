@@ -36,12 +36,13 @@ pub fn Import.resume(
   options: Options,
   answer: fn([Int]) -> Answer<Int, Text>,
   finding: Finding<Int>? = none,
+  retry: [Int] = [],
 ) {
   @submitted.clear()
   batches.resume(positions(@report.outcomes.size), edit @report, options, batch => {
     @submitted.push(copy batch)
     answer(batch)
-  }, finding)
+  }, finding, retry)
 }
 
 // Returns what another process would read.

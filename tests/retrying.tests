@@ -1,0 +1,172 @@
+// Items that are named to be tried again.
+
+import batches { Answer, Options, Refusal, Unsettled }
+import ./importer {
+  Import, accept, import_rejecting, import_with, plenty, positions, read_back, reject_if_any,
+}
+
+const in_order = Options { ..plenty, max_batch_size: 1 }
+const any_order = Options { ..in_order, keep_order: false }
+
+fn refuse(_batch: [Int]) -> Answer<Int, Text> { :rejected("still bad") }
+
+// Ten items, of which 2 and 7 have failed.
+fn finished_job() -> Import {
+  job = import_rejecting(10, in_order, item => item == 2 or item == 7)
+  expect job.report.stop is :finished and job.report.calls == 10
+  job
+}
+
+// Ten items, of which 1 has failed and 3 is in doubt.
+fn job_in_doubt() -> Import {
+  import_with(10, any_order, batch => if batch == [3] {
+    :unknown("late")
+  } else {
+    reject_if_any(batch, item => item == 1)
+  })
+}
+
+test "corrected items are submitted once each, in input order" {
+  var job = finished_job()
+  job.resume(any_order, accept, retry: [7, 2, 7])
+  expect job.submitted == [[2], [7]] and job.isolated(_ => false)
+  expect job.report.calls == 2 and job.report.total_calls == 12
+}
+
+test "an item that's still bad gets its new cause, and the others keep theirs" {
+  var job = finished_job()
+  job.resume(any_order, refuse, retry: [2])
+  expect job.submitted == [[2]]
+  expect job.report.failures().into_list() == [("still bad", [2]), ("bad", [7])]
+  expect job.report.stop is :finished and job.report.total_calls == 11
+}
+
+test "naming is recorded with a budget of zero, and survives saving" {
+  var job = finished_job()
+  job.resume(Options { ..any_order, max_calls: 0 }, accept, retry: [2, 7])
+  expect job.report.unsettled() == Unsettled { not_applied: [2, 7], maybe_applied: [] }
+  expect job.report.failures().is_empty() and job.report.stop is :out_of_calls
+  expect job.report.calls == 0 and job.report.total_calls == 10
+
+  job.report = read_back(job.report)
+  job.resume(any_order, accept)
+  expect job.submitted == [[2], [7]] and job.isolated(_ => false)
+}
+
+test "a position outside the list is refused, and so is naming any with the order kept" {
+  var job = finished_job()
+  before = copy job.report
+  outside = each(10, -1, Int.max_value(), Int.min_value())
+  expect job.resume(any_order, accept, retry: [2, outside]) fails Refusal.no_such_position(outside)
+  expect job.submitted.is_empty() and job.report == before
+
+  expect job.resume(in_order, accept, retry: [2]) fails :retry_breaks_order
+  expect job.submitted.is_empty() and job.report == before
+
+  job.resume(in_order, accept, retry: [])
+  expect job.report.stop is :finished and job.report.calls == 0
+}
+
+test "a named item leaves a streak that looked general" {
+  options = Options { ..any_order, give_up_after: 2 }
+  var job = import_rejecting(6, Options { ..options, max_calls: 2 }, item => item < 2)
+  expect job.report.unsettled().not_applied == positions(6) and job.report.stop is :out_of_calls
+
+  job.resume(options, accept, retry: [0])
+  expect job.submitted == [[0], [2], [3], [4], [5]] and job.isolated(item => item == 1)
+  expect job.report.total_calls == 7
+}
+
+test "a job that had finished starts its streak from nothing" {
+  options = Options { ..any_order, give_up_after: 3 }
+  var job = import_rejecting(5, options, item => item is 0 | 3 | 4)
+  expect job.report.stop is :finished and job.report.calls == 5
+
+  job.resume(options, _ => :rejected("bad"), retry: [0])
+  expect job.submitted == [[0]] and job.isolated(item => item is 0 | 3 | 4)
+  expect job.report.total_calls == 6
+}
+
+test "the failures of named items can look general" {
+  options = Options { ..any_order, give_up_after: 2 }
+  var job = import_rejecting(6, options, item => item % 2 == 0)
+  expect job.report.stop is :finished and job.report.calls == 6
+
+  job.resume(options, refuse, retry: [0, 2, 4])
+  expect job.submitted == [[0], [2], [4]] and job.report.stop == :general_failure("still bad")
+  expect job.report.unsettled().not_applied == [0, 2, 4]
+  expect job.report.results() == [(1, 10), (3, 30), (5, 50)]
+}
+
+test "a batch in doubt still needs its finding" {
+  var job = job_in_doubt()
+  expect job.resume(any_order, accept, retry: [1]) fails :finding_needed
+
+  job.resume(any_order, accept, :applied([30]), retry: [1])
+  expect job.submitted == [[1], [4], [5], [6], [7], [8], [9]] and job.isolated(_ => false)
+  expect job.report.total_calls == 11
+}
+
+test "naming an item that succeeded, or is found applied, is refused" {
+  var job = job_in_doubt()
+  before = copy job.report
+  applied = each(0, 3)
+  expect job.resume(any_order, accept, :applied([30]), retry: [
+    1,
+    applied,
+    2,
+  ]) fails Refusal.already_applied(applied)
+  expect job.submitted.is_empty() and job.report == before
+}
+
+test "naming an item that's left to do, or is found not applied, changes nothing" {
+  var job = job_in_doubt(), plain = job_in_doubt()
+  job.resume(any_order, accept, :not_applied, retry: [8, 3])
+  plain.resume(any_order, accept, :not_applied)
+  expect job == plain
+}
+
+test "the older refusals come first, and then the position, the order and what was applied" {
+  var job = job_in_doubt()
+  retry = [0, 11, 10]
+  expect batches.resume(
+    positions(9),
+    edit job.report,
+    in_order,
+    accept,
+    retry: retry,
+  ) fails :wrong_item_count(_)
+  expect job.resume(in_order, accept, retry: retry) fails :order_not_kept
+  expect job.resume(any_order, accept, retry: retry) fails :finding_needed
+  expect job.resume(any_order, accept, :applied([]), retry) fails :wrong_result_count(_)
+
+  job = finished_job()
+  expect job.resume(in_order, accept, :not_applied, retry) fails :nothing_in_doubt
+  expect job.resume(in_order, accept, retry: retry) fails :no_such_position(11)
+  expect job.resume(in_order, accept, retry: [0]) fails :retry_breaks_order
+}
+
+test "neighboring corrections share a batch, and scattered ones take a call each" {
+  options = Options { ..plenty, keep_order: false }
+  var job = import_rejecting(1000, options, item => item is 10 | 11 | 12 | 50 | 90)
+  job.resume(options, accept, retry: [90, 12, 50, 10, 11])
+  expect job.submitted == [[10, 11, 12], [50], [90]] and job.isolated(_ => false)
+}
+
+fn hint_at_culprit(batch: [Int]) -> Answer<Int, Text> {
+  :rejected_at(batch.find_where(item => item == 0 or item == 4) else return accept(batch), "bad")
+}
+
+test "a search goes on after a named item before it" {
+  options = Options { ..plenty, keep_order: false }
+  var job = import_with(100, Options { ..options, max_calls: 4 }, hint_at_culprit)
+  expect job.submitted == [positions(100), [0], positions(10)[1..], [1, 2, 3]]
+
+  is_corrected = each(true, false)
+  job.resume(
+    options,
+    batch => if is_corrected and batch == [0] { accept(batch) } else { hint_at_culprit(batch) },
+    retry: [0],
+  )
+  expect job.submitted[..2] == [[0], [4]] and job.report.stop is :finished
+}
