@@ -99,9 +99,20 @@ fn Report.has_true_stop<Output: Owned, Cause: Owned + Json>(self) -> Bool {
 }
 
 fn Report.has_enough_calls(self) -> Bool {
-  lone_rejections = @outcomes.count(outcome => outcome is :failed(_)) + @bookmark.excused.size
+  has_success = @outcomes.any(outcome => outcome is :succeeded(_))
+  with_cause = @outcomes.count(outcome => outcome is :failed(_)) + @bookmark.excused.size
+
+  // Without a success, only finishing gets an item out of the streak and leaves it blamed. Every
+  // item had then been rejected alone, before any of the present streak was named and tried again.
+  has_started_over = not has_success and with_cause > @bookmark.streak.size
+  lone_rejections = if has_started_over {
+    @outcomes.size + @bookmark.streak.size
+  } else {
+    with_cause
+  }
+
   other_rejections = Int(@planner.search is not none)
-  acceptances = Int(@outcomes.any(outcome => outcome is :succeeded(_)))
+  acceptances = Int(has_success)
   endings = Int(@stop is :unavailable(_) | :unknown(_) | :wrong_result_count(_))
 
   // No job has made more calls than a Size holds, and adding to such a total could overflow.
@@ -113,16 +124,10 @@ fn Report.has_enough_calls(self) -> Bool {
 // Whether the items could have been settled in an order that leaves this streak.
 fn Report.has_possible_order(self) -> Bool {
   streak = @bookmark.streak
-  last_success = @outcomes.find_last_where(outcome => outcome is :succeeded(_))
-  if @stop is :finished and streak.is_empty() { return true }
-
-  // Short of finishing, only a success gets an item out of the streak and leaves it blamed.
-  if not @has_kept_order {
-    return last_success is not none
-      or @outcomes.count(outcome => outcome is :failed(_)) + @bookmark.excused.size == streak.size
-  }
+  if not @has_kept_order or (@stop is :finished and streak.is_empty()) { return true }
 
   // The streak comes right after the last success, then any batch in doubt, and then the rest.
+  last_success = @outcomes.find_last_where(outcome => outcome is :succeeded(_))
   streak_start = (last_success else -1) + 1
   streak_end = streak_start + streak.size
   if @bookmark.in_doubt is some(batch) and batch.start != streak_end { return false }

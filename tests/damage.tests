@@ -11,6 +11,9 @@ const searching = `{"stop":"out_of_calls","calls":4,"total_calls":4,"has_kept_or
 const probing = `{"stop":{"unknown":"late"},"calls":4,"total_calls":4,"has_kept_order":false,"planner":{"sizer":{"max_size":1,"typical_gap":1,"accepted_since_failure":0},"trusts_hints":true},"in_doubt":{"start":4,"end":5},"streak":[1,2],"excused":[[1,"one"],[2,"two"]],"outcomes":[{"succeeded":0},{"unsettled":"not_applied"},{"unsettled":"not_applied"},{"unsettled":"not_applied"},{"unsettled":"maybe_applied"}]}`
 const given_up = `{"stop":{"general_failure":"one"},"calls":2,"total_calls":2,"has_kept_order":true,"planner":{"sizer":{"max_size":1,"typical_gap":1,"accepted_since_failure":0},"trusts_hints":true},"streak":[0,1],"excused":[[0,"zero"],[1,"one"]],"outcomes":[{"unsettled":"not_applied"},{"unsettled":"not_applied"}]}`
 
+// Both items failed, and then the first was named and failed again.
+const retried = `{"stop":"finished","calls":1,"total_calls":3,"has_kept_order":false,"planner":{"sizer":{"max_size":1,"typical_gap":1,"accepted_since_failure":0},"trusts_hints":true},"streak":[0],"excused":[],"outcomes":[{"failed":"again"},{"failed":"one"}]}`
+
 fn read(text: Str) -> Report<Int, Text> { json.decode_saved<Report<Int, Text>>(text) }
 
 test "a job goes on from text that this version wrote" {
@@ -28,7 +31,7 @@ test "a job goes on from text that this version wrote" {
 }
 
 test "text that's cut short anywhere is refused" {
-  text = each(searching, probing, given_up)
+  text = each(searching, probing, given_up, retried)
   expect json.encode(read(text)) == text
   for size in 0..text.size { expect read(text[..size]) fails json.Error { .. } }
 }
@@ -82,6 +85,7 @@ test "counts of calls that can't be true are refused" {
   check_contradiction(searching, `calls":4`, `calls":2`)
   check_contradiction(searching, `"total_calls":4`, `"total_calls":9223372036854775807`)
   check_contradiction(probing, `"calls":4`, `"calls":0`)
+  check_contradiction(retried, `"total_calls":3`, `"total_calls":2`)
 }
 
 test "a streak or an order that doesn't fit the outcomes is refused" {
@@ -95,6 +99,7 @@ test "a streak or an order that doesn't fit the outcomes is refused" {
   check_contradiction(probing, `[1,"one"],`, `[0,"zero"],[1,"one"],`)
   check_contradiction(probing, `{"succeeded":0}`, `{"failed":"bad"}`)
   check_contradiction(probing, `"has_kept_order":false`, `"has_kept_order":true`)
+  check_contradiction(retried, `"has_kept_order":false`, `"has_kept_order":true`)
 }
 
 test "a search or a size that doesn't fit the outcomes is refused" {
@@ -121,7 +126,7 @@ fn with_digits_changed(text: Str, edit rng: random.Rng) -> Text {
 
 test "whatever numbers are changed, a report that's read can be resumed to its end" (seed: Int) {
   var rng = random.new(seed)
-  for text in [searching, probing, given_up] {
+  for text in [searching, probing, given_up, retried] {
     var report = read(with_digits_changed(text, edit rng)) catch _ { continue }
     before = copy report.outcomes
     finding: Finding<Int>? = if report.stop is :unknown(_) { :not_applied } else { none }

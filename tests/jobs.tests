@@ -110,6 +110,18 @@ fn Model.begin_next_run(edit self, last_stop: Stop<Text>, was_applied: Bool) -> 
   :applied(batch.map(item => item * 10))
 }
 
+fn Model.retry(edit self, named: [Int]) {
+  for item in named { @items[item] = :unsettled(:not_applied) }
+  @streak.retain(item => not named.has(item))
+}
+
+// Draws items that haven't been applied, in any order and with repeats.
+fn Model.draw_retry(self, edit rng: random.Rng) -> List<Int> {
+  candidates = positions(@items.size).filter(item => @items[item] is not :succeeded(_))
+  if candidates.is_empty() or rng.below(2) == 0 { return [] }
+  List.filled_by(1 + rng.below(candidates.size), _ => candidates[rng.below(candidates.size)])
+}
+
 fn draw_options(edit rng: random.Rng, may_keep_order: Bool) -> Options {
   Options {
     max_calls: rng.below(12),
@@ -119,7 +131,7 @@ fn draw_options(edit rng: random.Rng, may_keep_order: Bool) -> Options {
   }
 }
 
-fn check_random_job(seed: Int) {
+fn check_random_job(seed: Int, names_items: Bool) {
   var rng = random.new(seed)
   items = positions(rng.below(60))
   percent_rejected = rng.below(101)
@@ -134,21 +146,33 @@ fn check_random_job(seed: Int) {
     if rng.below(2) == 0 { report = read_back(report) }
     finding = model.begin_next_run(report.stop, was_applied: rng.below(2) == 0)
     options = draw_options(edit rng, may_keep_order: options.keep_order)
+    retry: List<Int> = if names_items and not options.keep_order {
+      model.draw_retry(edit rng)
+    } else {
+      []
+    }
+
+    model.retry(retry)
     batches.resume(
       items,
       edit report,
       options,
       batch => model.answer(edit rng, batch, options, percent_rejected),
       finding,
+      retry,
     )
     model.check(report, options)
   }
 }
 
 test "1,000 fixed jobs match the model" {
-  for seed in 0..1000 { check_random_job(seed) }
+  for seed in 0..1000 { check_random_job(seed, names_items: false) }
+}
+
+test "1,000 fixed jobs that name items match the model" {
+  for seed in 0..1000 { check_random_job(seed, names_items: true) }
 }
 
 test "a job matches the model, whatever its options and answers" (seed: Int) {
-  check_random_job(seed)
+  check_random_job(seed, names_items: each(false, true))
 }

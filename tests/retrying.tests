@@ -53,6 +53,14 @@ test "naming is recorded with a budget of zero, and survives saving" {
   expect job.submitted == [[2], [7]] and job.isolated(_ => false)
 }
 
+test "a job whose items all failed is read back after some are named" {
+  var job = import_rejecting(3, each(in_order, any_order), _ => true)
+  job.resume(Options { ..any_order, max_calls: each(0..=2) }, refuse, retry: [0, 2])
+  job.report = read_back(job.report)
+  job.resume(any_order, refuse)
+  expect job.report.failures().into_list() == [("still bad", [0, 2]), ("bad", [1])]
+}
+
 test "a position outside the list is refused, and so is naming any with the order kept" {
   var job = finished_job()
   before = copy job.report
