@@ -58,13 +58,24 @@ fn check_cuts(
   next_budget: fn() -> Size,
   next_mishap: fn() -> Mishap,
 ) {
-  items = positions(replay.uncut.report.outcomes.size)
-  var report = batches.run(
-    items,
+  report = batches.run(
+    positions(replay.uncut.report.outcomes.size),
     Options { ..options, max_calls: next_budget() },
     batch => replay.answer(batch, next_mishap()),
   )
 
+  check_later_cuts(replay, report, options, is_saved, next_budget, next_mishap)
+}
+
+fn check_later_cuts(
+  take replay: Replay,
+  take report: Report<Int, Text>,
+  options: Options,
+  is_saved: Bool,
+  next_budget: fn() -> Size,
+  next_mishap: fn() -> Mishap,
+) {
+  items = positions(report.outcomes.size)
   while report.stop is not :finished | :general_failure(_) {
     if is_saved { report = read_back(report) }
     finding = replay.finding.take()
@@ -88,6 +99,10 @@ fn random_answer(edit rng: random.Rng, batch: [Int], percent_rejected: Int) -> A
   if rng.below(2) == 0 { :rejected(cause) } else { :rejected_at(rng.below(batch.size), cause) }
 }
 
+fn random_mishap(edit rng: random.Rng) -> Mishap {
+  if rng.below(2) == 0 { :no_mishap } else { Mishap.all[rng.below(Mishap.all.size)] }
+}
+
 fn check_random_cuts(seed: Int) {
   var rng = random.new(seed)
   var budgets = random.new(rng.below(1000)), mishaps = random.new(rng.below(1000))
@@ -105,11 +120,7 @@ fn check_random_cuts(seed: Int) {
     options,
     is_saved: rng.below(2) == 0,
     () => budgets.below(5),
-    () => if mishaps.below(2) == 0 {
-      :no_mishap
-    } else {
-      Mishap.all[mishaps.below(Mishap.all.size)]
-    },
+    () => random_mishap(edit mishaps),
   )
 }
 
@@ -119,6 +130,59 @@ test "cuts change nothing in 1,000 fixed jobs" {
 
 test "cuts change nothing, whatever the batch function answers" (seed: Int) {
   check_random_cuts(seed)
+}
+
+// The first run may have finished, given up or run out of calls.
+fn check_cuts_after_naming(seed: Int) {
+  var rng = random.new(seed)
+  var budgets = random.new(rng.below(1000)), mishaps = random.new(rng.below(1000))
+  items = positions(rng.below(60))
+  percent_rejected = rng.below(101)
+  options = Options {
+    ..plenty,
+    keep_order: false,
+    max_batch_size: 1 + rng.below(70),
+    give_up_after: 1 + rng.below(8),
+  }
+
+  var uncut = import_with(
+    items.size,
+    Options { ..options, max_calls: rng.below(100) },
+    batch => random_answer(edit rng, batch, percent_rejected),
+  )
+  var report = copy uncut.report, answers = List<Answer<Int, Text>>()
+  retry = items.filter(item => report.outcomes[item] is not :succeeded(_) and rng.below(2) == 0)
+  uncut.resume(options, batch => {
+    answer = random_answer(edit rng, batch, percent_rejected)
+    answers.push(answer)
+    answer
+  }, retry: retry)
+
+  var replay = Replay { uncut, answers, calls: report.calls }
+  batches.resume(
+    items,
+    edit report,
+    Options { ..options, max_calls: budgets.below(5) },
+    batch => replay.answer(batch, random_mishap(edit mishaps)),
+    retry: retry,
+  )
+
+  check_later_cuts(
+    replay,
+    report,
+    options,
+    is_saved: rng.below(2) == 0,
+    () => budgets.below(5),
+    () => random_mishap(edit mishaps),
+  )
+}
+
+test "cuts change nothing after items are named in 1,000 fixed jobs" {
+  for seed in 0..1000 { check_cuts_after_naming(seed) }
+}
+
+test "cuts change nothing after items are named, whatever the batch function answers" (seed: Int) {
+  check_cuts_after_naming(seed)
 }
 
 test "one mishap at any call changes nothing, for every series of answers about up to four items" {
