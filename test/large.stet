@@ -46,6 +46,42 @@ fn check(shape: Str, options: Options, is_bad: fn(Int) -> Bool) {
   }
 }
 
+// Each item that failed is corrected, and they're named in one run or in a run each.
+fn check_corrections(shape: Str, options: Options, is_bad: fn(Int) -> Bool) {
+  items = List.filled_by(count, item => item)
+  bad = items.filter(is_bad)
+  first = batches.run(items, options, batch => answer(batch, is_bad))
+
+  var together = copy first
+  started = Clock.monotonic()
+  batches.resume(
+    items,
+    edit together,
+    Options { ..options, max_calls: count },
+    batch => answer(batch, _ => false),
+    retry: bad.reversed(),
+  )
+  elapsed = Clock.monotonic() - started
+  Console.print("{shape}: {bad.size} named, and {together.calls} calls in {elapsed}")
+  if elapsed > time_limit { fail TooSlow { shape } }
+  if not items.all(item => together.outcomes[item] == :succeeded(item)) {
+    fail WrongReport { shape }
+  }
+
+  if first.stop is not :finished { return }
+
+  // A finished job mustn't walk the whole list for each correction.
+  var apart = first
+  restarted = Clock.monotonic()
+  for item in bad {
+    batches.resume(items, edit apart, options, batch => answer(batch, _ => false), retry: [item])
+    if Clock.monotonic() - restarted > time_limit { fail TooSlow { shape } }
+  }
+
+  Console.print("  in a run each: {Clock.monotonic() - restarted}")
+  if apart.outcomes != together.outcomes { fail WrongReport { shape } }
+}
+
 // All but the last item are in the streak, which is the most that a report can have to remember.
 fn check_saving(shape: Str, options: Options) {
   items = List.filled_by(count, item => item)
@@ -74,6 +110,15 @@ fn main() {
   check("all bad", Options { ..options, give_up_after: none }, _ => true)
 
   singly = Options { ..options, max_calls: count - 1, max_batch_size: 1 }
+  check_corrections("one in a thousand corrected", options, item => item % 1000 == 999)
+  check_corrections("every other one corrected", options, item => item % 2 == 0)
+  check_corrections("a long streak corrected", Options { ..singly, give_up_after: none }, _ => true)
+  check_corrections(
+    "a long streak that's excused, corrected",
+    Options { ..singly, give_up_after: count - 1 },
+    _ => true,
+  )
+
   check_saving("a long streak", Options { ..singly, keep_order: true, give_up_after: none })
   check_saving("a long streak that's excused", Options { ..singly, give_up_after: count - 1 })
 }
