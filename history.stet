@@ -206,11 +206,21 @@ spec fn Report.calls_for(self, finding: Finding<Output>?) -> Bool {
     or (finding is some(:applied(outputs)) and outputs.size == batch.end - batch.start)
 }
 
+// Whether each named item is in the list, and is known not to have been applied.
+spec fn Report.can_retry(self, retry: [Int], finding: Finding<Output>?) -> Bool {
+  every position in retry {
+    0 <= position < @outcomes.size
+      and (@outcomes[position] is :failed(_) | :unsettled(:not_applied)
+        or (@outcomes[position] is :unsettled(:maybe_applied) and finding is some(:not_applied)))
+  }
+}
+
 // Whether a run that resumes this report may submit an item.
-spec fn Report.leaves_to_do(self, position: Int, finding: Finding<Output>?) -> Bool {
+spec fn Report.leaves_to_do(self, position: Int, finding: Finding<Output>?, retry: [Int]) -> Bool {
   match @recorded(position) {
     :succeeded(_) => false
-    :failed(_) => @stop is :general_failure(_) and @bookmark.streak.has(position)
+    :failed(_) =>
+      retry.has(position) or (@stop is :general_failure(_) and @bookmark.streak.has(position))
     :unsettled(:maybe_applied) => finding is some(:not_applied)
     :unsettled(:not_applied) => true
   }
@@ -237,9 +247,9 @@ spec fn Report.is_finished(self) -> Bool {
   @stop is :finished and every outcome in @outcomes { outcome is not :unsettled(_) }
 }
 
-spec fn Report.streak_to_carry(self, finding: Finding<Output>?) -> [Int] {
+spec fn Report.streak_to_carry(self, finding: Finding<Output>?, retry: [Int]) -> [Int] {
   is_over = @stop is :finished | :general_failure(_) or finding is some(:applied(_))
-  if is_over { [] } else { @bookmark.streak }
+  if is_over { [] } else { @bookmark.streak.filter(position => not retry.has(position)) }
 }
 
 // Whether a run can start from this ledger and planner.

@@ -210,12 +210,28 @@ pub fn Ledger.retry(edit self, positions: [Int]) {
     0 <= position < @outcomes.size and @outcomes[position] is :failed(_) | :unsettled(:not_applied)
   }
 
+  claim @outcomes.size == old @outcomes.size
+  claim count_succeeded(@outcomes) == count_succeeded(old @outcomes)
+  claim @streak == (old @streak).filter(position => not positions.has(position))
+  claim if (old self).has_distinct_streak() { @has_distinct_streak() }
+  claim every position, outcome in @outcomes {
+    if positions.has(position) {
+      is_open(outcome)
+    } else {
+      identical(outcome, (old @outcomes)[position])
+    }
+  }
+
   // Most runs name nothing, and mustn't pay for a walk over the streak or lose their shortcuts.
   if positions.is_empty() { return }
 
   for position in positions {
     @outcomes[position] = :unsettled(:not_applied)
     @remaining = widened(@remaining, position)
+  }
+
+  prove every position in @streak {
+    (@outcomes[position] is :failed(_)) == not positions.has(position)
   }
 
   @streak.retain(position => @outcomes[position] is :failed(_))

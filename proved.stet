@@ -6,12 +6,13 @@
 // functions, since that keeps each proof small.
 
 import json
-import ./batches { Answer, Finding, Options, Report, Unsettled }
+import ./batches { Answer, Finding, Options, Outcome, Report, Unsettled }
 import ./ledger { Span }
 
 pub port Service {
   apply(batch: [Int]) -> Answer<Int, Text>
   look_up(in_doubt: [Int]) -> Finding<Int>?
+  choose_retry() -> List<Int>
 }
 
 pub fn submit_to_any_service(items: [Int], batch: Span) -> Answer<Int, Text> {
@@ -227,11 +228,12 @@ pub fn resume_never_panics(
   edit report: Report<Int, Text>,
   options: Options,
   finding: Finding<Int>?,
+  retry: [Int],
 ) {
   require 0 <= report.total_calls <= 1 << 62
   claim never panics
 
-  batches.resume(items, edit report, options, batch => Service.apply(batch), finding)
+  batches.resume(items, edit report, options, batch => Service.apply(batch), finding, retry)
 }
 
 // No text causes a panic, either as it's read or when its job is resumed.
@@ -240,11 +242,12 @@ pub fn text_never_causes_a_panic(
   items: [Int],
   options: Options,
   finding: Finding<Int>?,
+  retry: [Int],
 ) {
   claim never panics
 
   var report = json.decode_saved<Report<Int, Text>>(text)
-  resume_never_panics(items, edit report, options, finding)
+  resume_never_panics(items, edit report, options, finding, retry)
 }
 
 pub fn saving_loses_nothing(report: Report<Int, Text>) -> Report<Int, Text>? {
@@ -254,7 +257,8 @@ pub fn saving_loses_nothing(report: Report<Int, Text>) -> Report<Int, Text>? {
   Report<Int, Text>.from_stand_in(report.stand_in())
 }
 
-// A whole job, of any number of runs, with any options and any findings. It ends at a refusal.
+// A whole job, of any number of runs, with any options, findings and named items. It ends at a
+// refusal.
 pub fn job_keeps_the_rules(items: [Int], first: Options, later: [Options]) -> Report<Int, Text> {
   // An item that succeeded is never submitted again.
   claim before batches.submit(_, batch) {
@@ -287,12 +291,56 @@ pub fn job_keeps_the_rules(items: [Int], first: Options, later: [Options]) -> Re
     }
 
     finding = Service.look_up(report.unsettled().maybe_applied)
-    batches.resume(items, edit report, options, batch => Service.apply(batch), finding) catch _ {
+    retry = Service.choose_retry()
+    batches.resume(
+      items,
+      edit report,
+      options,
+      batch => Service.apply(batch),
+      finding,
+      retry,
+    ) catch _ {
       break
     }
   }
 
   report
+}
+
+// The same kind of job, in which no run is refused. A refusal names nothing.
+pub fn job_forgets_old_rejections(
+  items: [Int],
+  first: Options,
+  later: [Options],
+) -> Report<Int, Text> {
+  // However many runs ago an item was named, it's only blamed for a rejection since then.
+  claim if succeeds {
+    every position, outcome in result.outcomes {
+      if outcome is :failed(_) { is_borne_out_since_named(position, outcome) }
+    }
+  }
+
+  var report = batches.run(items, first, batch => Service.apply(batch))
+  for options in later {
+    invariant report.outcomes.size == items.size
+    invariant every position in 0..items.size {
+      if report.recorded(position) is :failed(_) {
+        is_borne_out_since_named(position, report.recorded(position))
+      }
+    }
+
+    finding = Service.look_up(report.unsettled().maybe_applied)
+    retry = Service.choose_retry()
+    batches.resume(items, edit report, options, batch => Service.apply(batch), finding, retry)
+  }
+
+  report
+}
+
+spec fn is_borne_out_since_named(position: Int, outcome: Outcome<Int, Text>) -> Bool {
+  after Service.choose_retry() returned retry {
+    if retry.has(position) { batches.is_borne_out<Int, Int, Text>(position, outcome) }
+  }
 }
 
 spec fn was_accepted(position: Int) -> Bool {

@@ -63,7 +63,9 @@ pub fn resume<Item, Output: Owned, Cause: Owned + Copy>(
   claim succeeds
     == (items.size == earlier.outcomes.size
       and (earlier.has_kept_order or not options.keep_order)
-      and earlier.calls_for(found))
+      and earlier.calls_for(found)
+      and earlier.can_retry(retry, found)
+      and (retry.is_empty() or not options.keep_order))
   claim if fails { submit.calls.size == 0 and identical(report, earlier) }
 
   // The budget and the count are this run's, and the new options hold from its first call.
@@ -78,11 +80,12 @@ pub fn resume<Item, Output: Owned, Cause: Owned + Copy>(
     if options.max_batch_size is some(limit) { batch.end - batch.start <= limit }
   }
 
-  // Only what was left to do is submitted, and nothing again once it may have been applied.
+  // Only what was left to do or named is submitted, and nothing again once it may have been
+  // applied.
   claim before submit<Item, Output, Cause>(given, _) { identical(given, items) }
   claim before submit(_, batch) {
     batch.end <= earlier.outcomes.size
-      and every position in batch.start..batch.end { earlier.leaves_to_do(position, found) }
+      and every position in batch.start..batch.end { earlier.leaves_to_do(position, found, retry) }
   }
 
   claim before submit(_, batch) {
@@ -96,7 +99,7 @@ pub fn resume<Item, Output: Owned, Cause: Owned + Copy>(
   claim report.outcomes.size == earlier.outcomes.size
   claim if succeeds {
     has_every_acceptance<Item, Output, Cause>(report.outcomes) and every position in 0..items.size {
-      if earlier.leaves_to_do(position, found) {
+      if earlier.leaves_to_do(position, found, retry) {
         is_borne_out<Item, Output, Cause>(position, report.recorded(position))
       } else {
         earlier.settles_as(position, report.recorded(position), found)
@@ -104,8 +107,17 @@ pub fn resume<Item, Output: Owned, Cause: Owned + Copy>(
     }
   }
 
-  // The streak carries over, and is judged by the new options.
-  spec carried = earlier.streak_to_carry(found)
+  // A named item is only blamed for a rejection in this run.
+  claim if succeeds {
+    every position in retry {
+      if report.outcomes[position] is :failed(_) {
+        is_borne_out<Item, Output, Cause>(position, report.outcomes[position])
+      }
+    }
+  }
+
+  // The streak carries over without the named items, and is judged by the new options.
+  spec carried = earlier.streak_to_carry(found, retry)
   claim if succeeds {
     every position, outcome in report.outcomes {
       (outcome is :failed(_))
@@ -128,10 +140,11 @@ pub fn resume<Item, Output: Owned, Cause: Owned + Copy>(
     report.calls == options.max_calls and options.max_calls < options.ample_budget(items.size)
   }
 
-  // A finished job stays as it is.
-  claim before submit(_, _) { not earlier.is_finished() }
+  // A finished job stays as it is, unless an item is named.
+  spec is_over = earlier.is_finished() and retry.is_empty()
+  claim before submit(_, _) { not is_over }
   claim every position, outcome in earlier.outcomes {
-    if earlier.is_finished() { identical(report.outcomes[position], outcome) }
+    if is_over { identical(report.outcomes[position], outcome) }
   }
 
   claim terminates
@@ -142,7 +155,7 @@ pub fn resume<Item, Output: Owned, Cause: Owned + Copy>(
   // The outcomes are moved and not copied, so a short run of a long job does little work.
   earlier_calls = report.total_calls
   (ledger, planner) = replace(edit report, Report.empty()).reopen(options, finding, retry)
-  prove if earlier.is_finished() {
+  prove if is_over {
     ledger.remaining is none
       and ledger.streak.is_empty()
       and every position, outcome in earlier.outcomes {
@@ -161,13 +174,13 @@ fn Report.reopen<Output: Owned, Cause: Owned + Copy>(
   take finding: Finding<Output>?,
   retry: [Int],
 ) -> (Ledger<Output, Cause>, Planner) {
-  proved require @calls_for(finding)
+  proved require @calls_for(finding) and @can_retry(retry, finding)
 
   claim never panics
   claim result.0.outcomes.size == old @outcomes.size and is_ready(result.0, result.1, options)
-  claim result.0.streak == (old self).streak_to_carry(old finding)
+  claim result.0.streak == (old self).streak_to_carry(old finding, retry)
   claim every position, outcome in result.0.outcomes {
-    if (old self).leaves_to_do(position, old finding) {
+    if (old self).leaves_to_do(position, old finding, retry) {
       is_open(outcome)
     } else {
       not is_open(outcome) and (old self).settles_as(position, outcome, old finding)
@@ -184,7 +197,7 @@ fn Report.reopen<Output: Owned, Cause: Owned + Copy>(
   prove ledger.has_distinct_streak() and ledger.in_doubt == (old self).bookmark.in_doubt
   prove planner.accepted_since_failure() <= count_succeeded(ledger.outcomes)
   prove every position, outcome in ledger.outcomes {
-    if (old self).leaves_to_do(position, none) {
+    if (old self).leaves_to_do(position, none, retry: []) {
       is_open(outcome)
     } else {
       identical(outcome, (old self).recorded(position))
