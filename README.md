@@ -1,5 +1,5 @@
 # batches
-One bad row can make a bulk import reject a thousand good ones. This package takes your items and a function that accepts or rejects a whole batch. It splits the rejected batches to find the culprits, gets the rest through, and tells you how every item ended, within a budget of calls. If a run stops early, you can save its report and resume from it.
+One bad row can make a bulk import reject a thousand good ones. This package takes your items and a function that accepts or rejects a whole batch. It splits the rejected batches to find the culprits, gets the rest through, and tells you how every item ended, within a budget of calls. If a run stops early, you can save its report and resume from it. Once you've corrected the bad rows, the same job can try them again.
 
 Add it with `stet add DIR local/batches`, where DIR is this folder.
 
@@ -109,15 +109,46 @@ the budget of calls ran out, after 2 calls
 every item is settled, after 4 calls
 ```
 
-**You have to bring the same items and the newest report.** Only the list's length is checked, and an older report would have items applied again. **A process that dies during a run loses that run's record,** so its last saved report doesn't know what that run applied.
+**You have to bring the same items, apart from corrections, and the newest report.** Only the list's length is checked, and an older report would have items applied again. **A process that dies during a run loses that run's record,** so its last saved report doesn't know what that run applied.
 
 A report is `Json` if your results and causes are. The text doesn't hold your items. Text that's cut short, isn't a report or contradicts itself fails with a `json.Error`. There's no checksum, so an edit that leaves it consistent isn't noticed.
 
-**What carries over:** the batch size, a search that's under way, the trust in hints, the streak of lone failures and the trying of items further on. So failed items become unsettled if their streak later looks general, and a streak that was left unsettled is blamed once an item further on is accepted. But after `:general_failure` the streak starts from nothing, and its items are tried again. New options hold from the run's first call. Resuming a finished job makes no call and changes no outcome.
+**What carries over:** the batch size, a search that's under way, the trust in hints, the streak of lone failures and the trying of items further on. So failed items become unsettled if their streak later looks general, and a streak that was left unsettled is blamed once an item further on is accepted. But after `:general_failure` the streak starts from nothing, and its items are tried again. New options hold from the run's first call. Resuming a finished job makes no call and changes no outcome, unless you name items to try again.
 
-**If a batch is in doubt,** look up the items in `unsettled().maybe_applied`, and pass what you found as a last argument. `:applied(results)`, with a result for each item in order, counts as if the batch had been accepted. `:not_applied` counts as if the service had been unavailable. A finding costs no call, and is recorded even with a budget of zero.
+**If a batch is in doubt,** look up the items in `unsettled().maybe_applied`, and pass what you found as `finding`, the argument after your function. `:applied(results)`, with a result for each item in order, counts as if the batch had been accepted. `:not_applied` counts as if the service had been unavailable. A finding costs no call, and is recorded even with a budget of zero.
 
-`resume` fails with a `Refusal` in these cases. It then makes no call, and leaves the report as it was.
+### Trying corrected items again
+Put the corrected items in their old places, and name their positions in `retry` as you resume. The job may have finished or not.
+
+```stet
+fn main() {
+  var rows: List<Text> = ["10", "20", "thirty", "40"]
+  options = Options { max_calls: 50, keep_order: false }
+  var report = batches.run(rows, options, parse_all)
+  for cause, positions in report.failures() { Console.print("{cause}: rows {positions}") }
+
+  rows[2] = "30"
+  batches.resume(rows, edit report, options, parse_all, retry: [2])
+  for (position, number) in report.results() { Console.print("row {position} is {number}") }
+}
+```
+```
+not a number: rows [2]
+row 0 is 10
+row 1 is 20
+row 2 is 30
+row 3 is 40
+```
+
+Each named item goes back to `not_applied`, with any cause forgotten, and leaves the streak of lone failures. It's then submitted like any other item that's left to do. The positions may come in any order, and a repeat counts once. Naming costs no call, is recorded even with a budget of zero, and survives saving.
+
+- **A batch is still a run of neighboring items, so scattered corrections take a call each.** Allow for that in `max_calls`.
+- The run can't have `keep_order`, though earlier ones may have, and you can't name an item that was applied.
+- Name every item that you correct. One that's `not_applied` because its streak looked general can otherwise still be blamed for its old rejection.
+- A job that had finished starts its streak from nothing. If `give_up_after` named items in a row fail again, that looks general like any other streak.
+
+### Refusals
+`resume` fails with a `Refusal` in these cases, and gives the first that applies. It then makes no call, and leaves the report as it was.
 
 | Refusal | Why |
 |-|-|
@@ -126,6 +157,9 @@ A report is `Json` if your results and causes are. The text doesn't hold your it
 | `:finding_needed` | A batch is in doubt, and you gave no finding. |
 | `:nothing_in_doubt` | You gave a finding, and no batch is in doubt. |
 | `:wrong_result_count(counts)` | The finding doesn't have one result for each item in doubt. |
+| `:no_such_position(position)` | You named a position outside the list. |
+| `:retry_breaks_order` | You named items with `keep_order` set, so they could be applied after later ones. |
+| `:already_applied(position)` | You named an item that succeeded, or that your finding says was applied. |
 
 ## What's proved
 These hold for any list and options, whatever your function answers. They're about a first run, except under the last three headings.
@@ -157,17 +191,18 @@ These hold for any list and options, whatever your function answers. They're abo
 - If yours rejects everything, and there are at least `give_up_after` items, the run says `:general_failure` and they're all `not_applied`.
 
 **A resumed run**
-- It's refused in just the five cases above, and then makes no call and changes nothing.
+- It's refused in just the eight cases above, and then makes no call and changes nothing.
 - It keeps to its own budget and `max_batch_size`, `calls` is its true count, and `total_calls` grows by that. It ends, and doesn't panic short of 2^62 calls in the job.
-- It only submits items that were still to do, were found not applied, or were in the streak of a general failure. It submits none again once it may have been applied.
+- It only submits items that were still to do, were found not applied, were named, or were in the streak of a general failure. It submits none again once it may have been applied.
 - Those items succeed or fail only as its calls bear out. One that was found applied gets its own result. Every other keeps its result, or the cause that it was rejected for.
-- An item that was rejected alone, and isn't being tried again, is blamed unless it's in a streak that looks general by the new options. The streak is counted across runs.
+- An item that was rejected alone, and isn't being tried again, is blamed unless it's in a streak that looks general by the new options. The streak is counted across runs, and a named item leaves it.
 - `stop` passes on any answer that ends the run, and makes none up. It's `:finished` exactly when no item is unsettled, and tells you exactly when an item is in doubt. It's only `:out_of_calls` when they've all been used, and never with an ample budget.
-- Resuming a finished job makes no call and changes no outcome.
+- Resuming a finished job, with nothing named, makes no call and changes no outcome.
 
-**A whole job,** of any number of runs, with any options and findings
+**A whole job,** of any number of runs, with any options, findings and named items
 - An item that succeeded is never submitted again. Nor is one that was reported in doubt, unless you found it not applied.
 - An item fails only if it was rejected alone, and has a cause that was given then.
+- Once you've named an item, it's never blamed for a rejection from before you named it.
 
 **Saving**
 - No text causes a panic, either as it's read or in the run that resumes it.
@@ -179,11 +214,11 @@ These hold for any list and options, whatever your function answers. They're abo
 - An outage that's answered with `:rejected` can get good items blamed, and the run may still say `:finished`. That happens if the outage, the list or the budget ends before `give_up_after` items have failed alone, or if the outage ends while items further on are being tried. Answer `:unavailable` when you can tell.
 
 ## What's only tested
-- That however a job is cut up by budgets, unavailability, lost replies or saving, it submits the same batches and ends with the same outcomes as one uncut run with the same other options and answers. Only batches that were unavailable or found not applied are repeated.
+- That however a job is cut up by budgets, unavailability, lost replies or saving, it submits the same batches and ends with the same outcomes as one uncut run with the same other options and answers. Only batches that were unavailable or found not applied are repeated. If you name items, that holds from the run that names them until you next name any.
 - That a job with `keep_order` keeps it from one run to the next, when a resumed run gives up, and which refusal is given.
 - That a real report's text reads back as that report, and which texts are refused.
 - The numbers of calls under Options, with right, wrong and no hints, and how batches shrink and grow.
 - Which items are tried further on, and that those get a run past a long stretch of bad items.
 - That running the `not_applied` items again loses none and applies none twice, when replies can be lost. With `keep_order`, none of them comes before an item that was applied.
 - The order of the causes in `failures()`, and the messages that `stop` prints.
-- That the package's own work grows in proportion to the list. Five million items take it under a second, even in runs of 30 calls, and a few seconds to write and read back. Saving, a finding and resuming after a general failure can each go over the whole list.
+- That the package's own work grows in proportion to the list. Five million items take it under a second, even in runs of 30 calls, and a few seconds to write and read back. Saving, a finding, naming items and resuming after a general failure can each go over the whole list. But naming one item in a finished job doesn't.
