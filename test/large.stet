@@ -112,6 +112,11 @@ fn main() {
   singly = Options { ..options, max_calls: count - 1, max_batch_size: 1 }
   check_corrections("one in a thousand corrected", options, item => item % 1000 == 999)
   check_corrections("every other one corrected", options, item => item % 2 == 0)
+  check_corrections(
+    "both ends corrected, after frequent probes",
+    Options { ..options, give_up_after: 3 },
+    item => item < count / 3 or item >= count - count / 10,
+  )
   check_corrections("a long streak corrected", Options { ..singly, give_up_after: none }, _ => true)
   check_corrections(
     "a long streak that's excused, corrected",
