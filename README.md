@@ -162,7 +162,7 @@ Each named item goes back to `not_applied`, with any cause forgotten, and leaves
 | `:already_applied(position)` | You named an item that succeeded, or that your finding says was applied. |
 
 ## What's proved
-These hold for any list and options, whatever your function answers. They're about a first run, except under the last three headings.
+These hold for any list and options, whatever your function answers. They're about a first run, until the heading "A resumed run". The *streak* is the items that were rejected alone since a batch last succeeded, and it *looks general* once it has `give_up_after` items.
 
 **The calls**
 - Your function is never called more often than the budget allows, and `calls` is the true count.
@@ -176,7 +176,7 @@ These hold for any list and options, whatever your function answers. They're abo
 - Each item ends with exactly one.
 - An item succeeds exactly when a batch with it was accepted with a result for each item, and it gets the result in its own place.
 - An item fails only if it was rejected alone, and has the cause that was given then.
-- If at least `give_up_after` items were rejected alone since a batch last succeeded, none of those is blamed, whatever stopped the run. Every other item that was rejected alone is.
+- An item that was rejected alone is blamed, unless it's in a streak that looks general when the run stops, for whatever reason.
 - An item that was applied, or may have been, is never reported as `not_applied`.
 - `results()`, `failures()` and `unsettled()` list just the items that `outcomes` says they should, each once, and each list of positions is in input order.
 
@@ -184,18 +184,20 @@ These hold for any list and options, whatever your function answers. They're abo
 - No call follows `:unavailable`, `:unknown` or the wrong number of results. `stop` then gives that very answer, even if it came while items further on were being tried, and never gives one that didn't come.
 - Some item is `maybe_applied` exactly when `stop` is `:unknown` or `:wrong_result_count`.
 - `stop` is `:finished` exactly when no item is unsettled, and is only `:out_of_calls` when they've all been used.
-- A run gives up once `give_up_after` items in a row have failed alone, or eight more without `keep_order`. It only says `:general_failure` then, or when it ran out of items for those eight, and it gives the last call's cause.
+- With `keep_order`, a run gives up as soon as its streak looks general. Without it, the run gives up once eight more items have joined that streak.
+- `stop` is only `:general_failure` then, or when such a streak leaves no item to try. It gives the last call's cause.
 
 **With an ample budget,** two more hold for particular functions:
 - Say that yours rejects just the batches that have a bad item, with any hints, and accepts the rest with a result for each item. If there are fewer bad items than `give_up_after`, or that's `none`, every good item succeeds and every bad one fails.
 - If yours rejects everything, and there are at least `give_up_after` items, the run says `:general_failure` and they're all `not_applied`.
 
 **A resumed run**
-- It's refused in just the eight cases above, and then makes no call and changes nothing.
+- It's refused in just the cases under Refusals, and then makes no call and changes nothing.
 - It keeps to its own budget and `max_batch_size`, `calls` is its true count, and `total_calls` grows by that. It ends, and doesn't panic short of 2^62 calls in the job.
 - It only submits items that were still to do, were found not applied, were named, or were in the streak of a general failure. It submits none again once it may have been applied.
-- Those items succeed or fail only as its calls bear out. One that was found applied gets its own result. Every other keeps its result, or the cause that it was rejected for.
-- An item that was rejected alone, and isn't being tried again, is blamed unless it's in a streak that looks general by the new options. The streak is counted across runs, and a named item leaves it.
+- Such an item succeeds only if this run got it accepted, and fails only if this run got it rejected alone.
+- An item that was found applied gets its own result. One that had succeeded keeps its result, and one that's blamed for an earlier rejection has the cause that was given then.
+- An item that was rejected alone, and isn't being tried again, is blamed unless it's in a streak that looks general by the new options. A streak that carries over is the one in the report, less any named items. That each run leaves the right streak in its report is only tested.
 - `stop` passes on any answer that ends the run, and makes none up. It's `:finished` exactly when no item is unsettled, and tells you exactly when an item is in doubt. It's only `:out_of_calls` when they've all been used, and never with an ample budget.
 - Resuming a finished job, with nothing named, makes no call and changes no outcome.
 
@@ -206,16 +208,18 @@ These hold for any list and options, whatever your function answers. They're abo
 
 **Saving**
 - No text causes a panic, either as it's read or in the run that resumes it.
-- The parts that are saved leave nothing out: a report that's restored from them equals the original.
+- The parts that are saved include all that a report needs to be resumed. That they're written and read back unchanged, and aren't refused, is only tested. So the rules of a whole job rest on that test if you save between runs.
 
 ### Where the proofs stop
 - They're checked for Int items, Int results and Text causes, with a function that may answer anything (proved.stet). The same code runs for your types.
-- They take your function's word for what it applied, and yours for what you found. Equal items at different positions are different items.
-- An outage that's answered with `:rejected` can get good items blamed, and the run may still say `:finished`. That happens if the outage, the list or the budget ends before `give_up_after` items have failed alone, or if the outage ends while items further on are being tried. Answer `:unavailable` when you can tell.
+- They take your function's word for what it applied, and yours for what you found.
+- They know an item only by its position, and assume that you resume from the newest report. So equal items at different positions are different items, and a list in another order can have an item applied twice.
+- An outage that's answered with `:rejected` can get good items blamed, and the run may still say `:finished`. That happens if the outage, the list or the budget ends before `give_up_after` items have failed alone, if the outage ends while items further on are being tried, or if you name part of its streak. Answer `:unavailable` when you can tell.
 
 ## What's only tested
 - That however a job is cut up by budgets, unavailability, lost replies or saving, it submits the same batches and ends with the same outcomes as one uncut run with the same other options and answers. Only batches that were unavailable or found not applied are repeated. If you name items, that holds from the run that names them until you next name any.
-- That a job with `keep_order` keeps it from one run to the next, when a resumed run gives up, and which refusal is given.
+- That a job with `keep_order` keeps the order from one run to the next.
+- When a resumed run gives up, and which refusal is given.
 - That a real report's text reads back as that report, and which texts are refused.
 - The numbers of calls under Options, with right, wrong and no hints, and how batches shrink and grow.
 - Which items are tried further on, and that those get a run past a long stretch of bad items.
