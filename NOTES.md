@@ -1,7 +1,7 @@
 # Notes
 
 ## Open questions
-- **What should naming an item that was already applied do?** The ticket says that each named item goes back to not applied and is submitted. That would apply it twice, against rule 2, so here the resumption is refused with `:already_applied`. That covers an item that succeeded, and one in doubt whose finding is "applied". Passing over it would keep the rule too, but the caller would think that the correction was in.
+None.
 
 ## Rules that must always hold
 A job is a run and the runs that resume it. To name an item is to ask, when resuming, for it to be tried again.
@@ -33,6 +33,7 @@ A job is a run and the runs that resume it. To name an item is to ask, when resu
 - A streak that's carried over is judged by the new options even with a budget of zero. If it no longer looks general, its items are blamed without being sent again. If it now does, the run may stop for general failure without a call.
 - A job without `keep_order` gives up when its streak is eight over the limit. So a carried streak that's already over a smaller `give_up_after` gets fewer tries further on, or none. Resuming again starts the streak afresh.
 - A named item leaves the streak, and what's left is judged like any streak that's carried over. So naming some items of a streak that looked general can get the others blamed.
+- Naming an item that was applied is refused, and not passed over, so that the caller doesn't think that a correction is in.
 - Naming an item that's already left to do changes nothing for it. That includes one in doubt whose finding is "not applied".
 - A search that's under way goes on after the named items before it, unless a batch of several of those is rejected, which starts a new search.
 - If items further on are tried while a search is under way, the search goes on afterward, unless one of its own items was among those that failed.
