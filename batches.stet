@@ -69,6 +69,7 @@ pub fn run<Item, Output: Owned, Cause: Owned + Copy>(
   items: [Item],
   options: Options,
   apply: fn([Item]) -> Answer<Output, Cause>,
+  key_of: (fn(Item) -> Text)? = none,
 ) -> Report<Output, Cause> {
   // The budget is never exceeded, and a run only says that it's out of calls when it is.
   claim submit.calls.size <= options.max_calls

@@ -12,6 +12,12 @@ pub type Finding<Output: Owned> =
 pub type Refusal =
   // The list isn't as long as the one that the report is on.
   | wrong_item_count(Mismatch)
+  // The keys aren't those that the job started with, or are in another order.
+  | wrong_keys
+  // The job started with keys, and none were given.
+  | keys_needed
+  // Keys were given, and the job started without them.
+  | unexpected_keys
   // `keep_order` is set, but an earlier run of the job went without it.
   | order_not_kept
   // A batch is in doubt, and no finding was given.
@@ -33,6 +39,9 @@ Refusal is Shown {
   fn text(self) -> Text {
     match self {
       :wrong_item_count(count) => "the report is on {count.expected.with_noun("item", "items")}, but the list has {count.given}"
+      :wrong_keys => "the list's keys aren't the job's, or are in another order"
+      :keys_needed => "the job has keys, but none were given"
+      :unexpected_keys => "keys were given, but the job has none"
       :order_not_kept => "the order can't be kept, since an earlier run went without it"
       :finding_needed => "a batch is in doubt, and needs a finding"
       :nothing_in_doubt => "a finding was given, but no batch is in doubt"
@@ -55,6 +64,7 @@ pub fn resume<Item, Output: Owned, Cause: Owned + Copy>(
   apply: fn([Item]) -> Answer<Output, Cause>,
   take finding: Finding<Output>? = none,
   retry: [Int] = [],
+  key_of: (fn(Item) -> Text)? = none,
 ) fails Refusal {
   spec earlier = old report
   spec found = old finding

@@ -1,0 +1,116 @@
+// Jobs whose items have keys.
+
+import batches { Answer, Finding, Mismatch, Options, Refusal, Report }
+import json
+import ./importer { plenty, read_back }
+
+const any_order = Options { ..plenty, keep_order: false, max_batch_size: 1 }
+
+data Row { key: Text, is_bad: Bool = false }
+
+fn row_key(row: Row) -> Text { row.key }
+
+fn rows_of(keys: [Text]) -> List<Row> { keys.map(key => Row { key }) }
+
+fn answer(batch: [Row]) -> Answer<Int, Text> {
+  if batch.any(row => row.is_bad) { :rejected("bad") } else { :accepted(batch.map(_ => 1)) }
+}
+
+// Returns the keys of the rows that were submitted.
+fn resume_with_keys(rows: [Row], edit report: Report<Int, Text>, retry: [Int] = []) -> List<Text> {
+  var submitted = List<Text>()
+  batches.resume(rows, edit report, any_order, batch => {
+    submitted.append(batch.map(row_key))
+    answer(batch)
+  }, retry: retry, key_of: row_key)
+
+  submitted
+}
+
+// Checks that a resumption makes no call and changes nothing, and returns any refusal.
+fn refusal_of(
+  rows: [Row],
+  report: Report<Int, Text>,
+  key_of: (fn(Row) -> Text)?,
+  options: Options = any_order,
+  finding: Finding<Int>? = none,
+  retry: [Int] = [],
+) -> Refusal? {
+  var resumed = copy report
+  batches.resume(
+    rows,
+    edit resumed,
+    options,
+    _ => panic("no call is made"),
+    finding,
+    retry,
+    key_of,
+  ) catch refusal {
+    expect resumed == report
+    return refusal
+  }
+
+  none
+}
+
+test "a saved job only goes on with the same keys in the same order" {
+  rows = rows_of(["a", "b", "c", "d"])
+  var report = read_back(batches.run(rows, Options { ..any_order, max_calls: 2 }, answer, row_key))
+  expect refusal_of(rows_of(["d", "c", "b", "a"]), report, row_key) == :wrong_keys
+  expect refusal_of(rows_of(["a", "b", "d", "c"]), report, row_key) == :wrong_keys
+  expect refusal_of(rows_of(["a", "b", "c", "e"]), report, row_key) == :wrong_keys
+  expect refusal_of(rows, report, key_of: none) == :keys_needed
+  expect refusal_of(rows[..3], report, row_key)
+    == :wrong_item_count(Mismatch { expected: 4, given: 3 })
+
+  expect resume_with_keys(rows, edit report) == ["c", "d"]
+  expect report.stop is :finished and report.total_calls == 4
+}
+
+test "keys that only differ in where one ends are refused" {
+  report = batches.run(rows_of(["ab", "c"]), any_order, answer, row_key)
+  expect refusal_of(rows_of(["a", "bc"]), report, row_key) == :wrong_keys
+}
+
+test "a job has keys from its start or never, even if its list is empty" {
+  rows = rows_of(each([], [""], ["a", "b"]))
+  without_keys = read_back(batches.run(rows, any_order, answer))
+  expect refusal_of(rows, without_keys, row_key) == :unexpected_keys
+
+  with_keys = read_back(batches.run(rows, any_order, answer, row_key))
+  expect refusal_of(rows, with_keys, key_of: none) == :keys_needed
+}
+
+test "the refusal for the keys comes before those for the order, the finding and named items" {
+  report =
+    batches.run<Row, Int, Text>(rows_of(["a", "b"]), any_order, _ => :unknown("late"), row_key)
+  options = Options { ..any_order, keep_order: each(false, true) }
+  finding: Finding<Int>? = each(none, :applied([]), :not_applied)
+  retry: List<Int> = each([], [2])
+  expect refusal_of(rows_of(["b", "a"]), report, row_key, options, finding, retry) == :wrong_keys
+}
+
+test "a corrected item has to keep its key" {
+  var rows = rows_of(["a", "b", "c", "d"])
+  rows[2].is_bad = true
+  var report = batches.run(rows, any_order, answer, row_key)
+  expect report.stop is :finished and report.calls == 4
+
+  expect refusal_of(rows_of(["a", "b", "e", "d"]), report, row_key, retry: [2]) == :wrong_keys
+
+  rows[2].is_bad = false
+  expect resume_with_keys(rows, edit report, retry: [2]) == ["c"] and report.results().size == 4
+}
+
+test "the saved text doesn't hold the keys" {
+  text = json.encode(batches.run(rows_of(["secret"]), any_order, answer, row_key))
+  expect not text.contains("secret")
+}
+
+fn describe(refusal: Refusal) -> Text { "{refusal}" }
+
+test describe {
+  :wrong_keys      => "the list's keys aren't the job's, or are in another order"
+  :keys_needed     => "the job has keys, but none were given"
+  :unexpected_keys => "keys were given, but the job has none"
+}
