@@ -2,6 +2,7 @@
 
 import batches { Answer, Finding, Mismatch, Options, Refusal, Report }
 import json
+import random
 import ./importer { plenty, read_back }
 
 const any_order = Options { ..plenty, keep_order: false, max_batch_size: 1 }
@@ -100,6 +101,68 @@ test "a corrected item has to keep its key" {
 
   rows[2].is_bad = false
   expect resume_with_keys(rows, edit report, retry: [2]) == ["c"] and report.results().size == 4
+}
+
+// Lists of these run together in many ways, whether they're joined bare, with a separator or with
+// their lengths.
+const awkward_keys: List<Text> = [
+  "",
+  "a",
+  "aa",
+  "A",
+  "a ",
+  ",",
+  "a,",
+  "\n",
+  "\u{0}",
+  "1",
+  "1a",
+  "\u{1}a",
+]
+
+test "each pair of awkward keys resumes its own job, and no other" {
+  lists = awkward_keys.flat_map(first => awkward_keys.map(second => rows_of([first, second])))
+  started = lists[each(0..lists.size)]
+  report = batches.run(started, any_order, answer, row_key)
+  for rows in lists {
+    expect refusal_of(rows, report, row_key) == if rows == started { none } else { :wrong_keys }
+  }
+}
+
+// Returns the list as it was, or with two rows swapped, or with one key changed.
+fn read_again(rows: [Row], edit rng: random.Rng) -> List<Row> {
+  var again = copy rows
+  match rng.below(3) {
+    0 => again.swap(rng.below(rows.size), rng.below(rows.size))
+    1 => again[rng.below(rows.size)].key.add("x")
+    else => {}
+  }
+
+  again
+}
+
+test "however the list changes between runs, each key is applied once" (
+  keys: List<Text>,
+  seed: Int,
+) {
+  var rng = random.new(seed), applied = List<Text>()
+  rows = rows_of(keys + ["last"])
+  options = Options { ..plenty, max_calls: 1, max_batch_size: 1 + rng.below(4) }
+  var report = batches.run(rows, Options { ..options, max_calls: 0 }, answer, row_key)
+  while report.stop is not :finished {
+    if rng.below(2) == 0 { report = read_back(report) }
+    given = read_again(rows, edit rng)
+    if given == rows {
+      batches.resume(given, edit report, options, batch => {
+        applied.append(batch.map(row_key))
+        answer(batch)
+      }, key_of: row_key)
+    } else {
+      expect refusal_of(given, report, row_key, options) == :wrong_keys
+    }
+  }
+
+  expect applied == rows.map(row_key)
 }
 
 test "the saved text doesn't hold the keys" {
