@@ -17,6 +17,7 @@ A job is a run and the runs that resume it. To name an item is to ask, when resu
 9. A refusal to resume makes no call, and leaves my report as it was.
 10. Saved text that's cut short, isn't a report or contradicts itself is refused, and never causes a panic.
 11. Once I've named an item, it's never blamed for a rejection from before I named it.
+12. If I give keys, a list whose keys differ or have moved gets no call, as far as a digest can tell.
 
 ## Other rules
 - A batch is never empty, and is always a run of neighboring items. Calls are made one at a time.
@@ -37,6 +38,7 @@ A job is a run and the runs that resume it. To name an item is to ask, when resu
 - Naming an item that's already left to do changes nothing for it. That includes one in doubt whose finding is "not applied".
 - A search that's under way goes on after the named items before it, unless a batch of several of those is rejected, which starts a new search.
 - If items further on are tried while a search is under way, the search goes on afterward, unless one of its own items was among those that failed.
-- If there are several reasons to refuse a resumption, the list's length comes first, then an order that was given up, then the finding. After those come a named position outside the list, naming with `keep_order`, and a named item that was applied. A refusal for a position gives the first such one that was named. A finished job is refused like any other.
+- If there are several reasons to refuse a resumption, the list's length comes first, then its keys, then an order that was given up, then the finding. After those come a named position outside the list, naming with `keep_order`, and a named item that was applied. A refusal for a position gives the first such one that was named. A finished job is refused like any other.
+- Keys are compared byte for byte, and may be empty or equal. A job has keys from its start or never, even if its list is empty.
 - A run that settles its last item with its last call, or with a finding, has finished, and isn't out of calls.
 - `failures()` lists the causes in the order of their first items, and each one's positions in input order.

@@ -109,13 +109,20 @@ the budget of calls ran out, after 2 calls
 every item is settled, after 4 calls
 ```
 
-**You have to bring the same items, apart from corrections, and the newest report.** Only the list's length is checked, and an older report would have items applied again. **A process that dies during a run loses that run's record,** so its last saved report doesn't know what that run applied.
+**You have to bring the same items, apart from corrections, and the newest report.** Without keys, only the list's length is checked, and an older report would have items applied again. **A process that dies during a run loses that run's record,** so its last saved report doesn't know what that run applied.
 
-A report is `Json` if your results and causes are. The text doesn't hold your items. Text that's cut short, isn't a report or contradicts itself fails with a `json.Error`. There's no checksum, so an edit that leaves it consistent isn't noticed.
+A report is `Json` if your results and causes are. The text doesn't hold your items or their keys. Text that's cut short, isn't a report or contradicts itself fails with a `json.Error`. There's no checksum, so an edit that leaves it consistent isn't noticed.
 
 **What carries over:** the batch size, a search that's under way, the trust in hints, the streak of lone failures and the trying of items further on. So failed items become unsettled if their streak later looks general, and a streak that was left unsettled is blamed once an item further on is accepted. But after `:general_failure` the streak starts from nothing, and its items are tried again. New options hold from the run's first call. Resuming a finished job makes no call and changes no outcome, unless you name items to try again.
 
 **If a batch is in doubt,** look up the items in `unsettled().maybe_applied`, and pass what you found as `finding`, the argument after your function. `:applied(results)`, with a result for each item in order, counts as if the batch had been accepted. `:not_applied` counts as if the service had been unavailable. A finding costs no call, and is recorded even with a budget of zero.
+
+### Keys
+A list that you read again may come back in another order, which would have some items applied twice and others lost. So give `run` and `resume` a function that returns each item's key, as in `key_of: row_key` with `fn row_key(row: Row) -> Text { row.id }`. It has to be a named function, and not a closure. A job is then only resumed with the same keys in the same order. The report keeps their SHA-256 digest, and not the keys.
+
+- **Without keys there's no check.** A job that started without them can't take them up, and text that was saved before there were keys opens as such a job.
+- **Items with equal keys can swap places unnoticed.**
+- **A correction mustn't change a key,** or the list is refused. So use something like a row's id, and not what you may have to correct.
 
 ### Trying corrected items again
 Put the corrected items in their old places, and name their positions in `retry` as you resume. The job may have finished or not.
@@ -153,6 +160,9 @@ Each named item goes back to `not_applied`, with any cause forgotten, and leaves
 | Refusal | Why |
 |-|-|
 | `:wrong_item_count(counts)` | The list has another length. |
+| `:wrong_keys` | The keys aren't those that the job started with, or are in another order. |
+| `:keys_needed` | The job has keys, and you gave none. |
+| `:unexpected_keys` | You gave keys, and the job has none. |
 | `:order_not_kept` | `keep_order` is set, and an earlier run went without it. |
 | `:finding_needed` | A batch is in doubt, and you gave no finding. |
 | `:nothing_in_doubt` | You gave a finding, and no batch is in doubt. |

@@ -6,6 +6,7 @@ pub module
 part history, report, resuming, running, saving
 
 import json { Json }
+import ./keys { Digest, digest_of }
 import ./ledger { Bookmark, Ledger, Span, count_succeeded, is_open }
 import ./planner { Planner, halvings }
 import ./probing
@@ -65,6 +66,9 @@ pub type Answer<Output: Owned, Cause: Owned> =
 //
 // `apply` can't fail, since the caller would then lose the record of what had been applied. It
 // catches its own failures, and answers with what they mean for the batch.
+//
+// `key_of` gives each item a key, such as its row's id. The job can then only be resumed with the
+// same keys in the same order.
 pub fn run<Item, Output: Owned, Cause: Owned + Copy>(
   items: [Item],
   options: Options,
@@ -109,6 +113,7 @@ pub fn run<Item, Output: Owned, Cause: Owned + Copy>(
   }
 
   claim result.total_calls == result.calls and result.has_kept_order == options.keep_order
+  claim result.key_digest == digest_of(items, key_of)
 
   // Nothing is submitted after an answer that ends the run, and `stop` reports just those answers.
   claim before submit(_, _) {
@@ -187,5 +192,5 @@ pub fn run<Item, Output: Owned, Cause: Owned + Copy>(
 
   ledger = Ledger<Output, Cause>.new(items.size)
   planner = Planner.new(options.first_batch_size(items.size))
-  carry_on(items, ledger, planner, options, apply)
+  carry_on(items, digest_of(items, key_of), ledger, planner, options, apply)
 }

@@ -216,11 +216,17 @@ pub fn list_outcomes(
   (report.results(), report.failures(), report.unsettled())
 }
 
+fn keys_if(has_keys: Bool) -> (fn(Int) -> Text)? {
+  if has_keys { key_of } else { none }
+}
+
+fn key_of(item: Int) -> Text { "{item}" }
+
 // A panic would cost the caller the record of what had been applied.
-pub fn run_never_panics(items: [Int], options: Options) -> Report<Int, Text> {
+pub fn run_never_panics(items: [Int], options: Options, has_keys: Bool) -> Report<Int, Text> {
   claim never panics
 
-  batches.run(items, options, batch => Service.apply(batch))
+  batches.run(items, options, batch => Service.apply(batch), keys_if(has_keys))
 }
 
 pub fn resume_never_panics(
@@ -229,11 +235,20 @@ pub fn resume_never_panics(
   options: Options,
   finding: Finding<Int>?,
   retry: [Int],
+  has_keys: Bool,
 ) {
   require 0 <= report.total_calls <= 1 << 62
   claim never panics
 
-  batches.resume(items, edit report, options, batch => Service.apply(batch), finding, retry)
+  batches.resume(
+    items,
+    edit report,
+    options,
+    batch => Service.apply(batch),
+    finding,
+    retry,
+    keys_if(has_keys),
+  )
 }
 
 // No text causes a panic, either as it's read or when its job is resumed.
@@ -243,11 +258,12 @@ pub fn text_never_causes_a_panic(
   options: Options,
   finding: Finding<Int>?,
   retry: [Int],
+  has_keys: Bool,
 ) {
   claim never panics
 
   var report = json.decode_saved<Report<Int, Text>>(text)
-  resume_never_panics(items, edit report, options, finding, retry)
+  resume_never_panics(items, edit report, options, finding, retry, has_keys)
 }
 
 pub fn saving_loses_nothing(report: Report<Int, Text>) -> Report<Int, Text>? {

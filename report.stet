@@ -50,6 +50,7 @@ pub type Report<Output: Owned, Cause: Owned> {
   bookmark: Bookmark<Cause>,
   planner: Planner,
   has_kept_order: Bool,
+  key_digest: Digest?,
 }
   claim @bookmark.fits(@outcomes) and @bookmark.streak.all_distinct(position => position)
   claim @planner.accepted_since_failure() <= count_succeeded(@outcomes)

@@ -15,6 +15,7 @@ fn report_of<Output: Owned>(
     bookmark,
     planner: Planner.new(1),
     has_kept_order: false,
+    key_digest: none,
   }
 }
 

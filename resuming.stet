@@ -55,8 +55,9 @@ Refusal is Shown {
 
 // Carries on from where `report` stopped, with all that its job has learned, and puts the new
 // report in its place. `items` has to be the same whole list, with any corrected items in their old
-// places. `retry` names the positions to try again, in any order, and their causes are forgotten. A
-// refusal leaves the report as it was.
+// places. `retry` names the positions to try again, in any order, and their causes are forgotten.
+// `key_of` has to give the keys that the job started with, if it had any. A refusal leaves the
+// report as it was.
 pub fn resume<Item, Output: Owned, Cause: Owned + Copy>(
   items: [Item],
   edit report: Report<Output, Cause>,
@@ -72,11 +73,13 @@ pub fn resume<Item, Output: Owned, Cause: Owned + Copy>(
   // It refuses just what it has to, and then makes no call and changes nothing.
   claim succeeds
     == (items.size == earlier.outcomes.size
+      and digest_of(items, key_of) == earlier.key_digest
       and (earlier.has_kept_order or not options.keep_order)
       and earlier.calls_for(found)
       and earlier.can_retry(retry, found)
       and (retry.is_empty() or not options.keep_order))
   claim if fails { submit.calls.size == 0 and identical(report, earlier) }
+  claim report.key_digest == earlier.key_digest
 
   // The budget and the count are this run's, and the new options hold from its first call.
   claim submit.calls.size <= options.max_calls
@@ -159,7 +162,8 @@ pub fn resume<Item, Output: Owned, Cause: Owned + Copy>(
 
   claim terminates
 
-  if report.refusal(items.size, options, finding) is some(refusal) { fail refusal }
+  key_digest = digest_of(items, key_of)
+  if report.refusal(items.size, key_digest, options, finding) is some(refusal) { fail refusal }
   if report.retry_refusal(retry, options, finding) is some(refusal) { fail refusal }
 
   // The outcomes are moved and not copied, so a short run of a long job does little work.
@@ -173,7 +177,7 @@ pub fn resume<Item, Output: Owned, Cause: Owned + Copy>(
       }
   }
 
-  report = carry_on(items, ledger, planner, options, apply)
+  report = carry_on(items, key_digest, ledger, planner, options, apply)
   report.total_calls += earlier_calls
 }
 
@@ -227,9 +231,20 @@ fn Report.reopen<Output: Owned, Cause: Owned + Copy>(
   (ledger, planner)
 }
 
-fn Report.refusal(self, item_count: Size, options: Options, finding: Finding<Output>?) -> Refusal? {
+fn Report.refusal(
+  self,
+  item_count: Size,
+  key_digest: Digest?,
+  options: Options,
+  finding: Finding<Output>?,
+) -> Refusal? {
   if item_count != @outcomes.size {
     return :wrong_item_count(Mismatch { expected: @outcomes.size, given: item_count })
+  }
+
+  if key_digest != @key_digest {
+    if key_digest is none { return :keys_needed }
+    return if @key_digest is none { :unexpected_keys } else { :wrong_keys }
   }
 
   if options.keep_order and not @has_kept_order { return :order_not_kept }
@@ -280,5 +295,6 @@ fn Report.empty() -> Report<Output, Cause> {
     bookmark,
     planner: Planner.new(1),
     has_kept_order: true,
+    key_digest: none,
   }
 }

@@ -6,6 +6,7 @@ part of batches
 // calls.
 fn carry_on<Item, Output: Owned, Cause: Owned + Copy>(
   items: [Item],
+  key_digest: Digest?,
   take ledger: Ledger<Output, Cause>,
   take planner: Planner,
   options: Options,
@@ -19,7 +20,7 @@ fn carry_on<Item, Output: Owned, Cause: Owned + Copy>(
   // The budget is never exceeded, and a run only says that it's out of calls when it is.
   claim submit.calls.size <= options.max_calls
   claim result.calls == submit.calls.size and result.total_calls == result.calls
-  claim result.has_kept_order == options.keep_order
+  claim result.has_kept_order == options.keep_order and result.key_digest == key_digest
   claim if result.stop is :out_of_calls { result.calls == options.max_calls }
 
   // A batch's positions are positions in the caller's list.
@@ -257,6 +258,7 @@ fn carry_on<Item, Output: Owned, Cause: Owned + Copy>(
     bookmark,
     planner,
     has_kept_order: options.keep_order,
+    key_digest,
   }
 }
 

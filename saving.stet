@@ -8,6 +8,7 @@ data SavedReport<Output: Owned, Cause: Owned> {
   calls: Size,
   total_calls: Int,
   has_kept_order: Bool,
+  key_digest: Digest?,
   planner: Planner,
   in_doubt: Span?,
   streak: List<Size>,
@@ -25,6 +26,7 @@ pub Report<Output: Owned + Copy + Json, Cause: Owned + Copy + Json> is StandIn {
       calls: @calls,
       total_calls: @total_calls,
       has_kept_order: @has_kept_order,
+      key_digest: @key_digest,
       planner: @planner,
       in_doubt: @bookmark.in_doubt,
       streak: @bookmark.streak,
@@ -50,6 +52,7 @@ pub Report<Output: Owned + Copy + Json, Cause: Owned + Copy + Json> is StandIn {
       bookmark,
       planner: saved.planner,
       has_kept_order: saved.has_kept_order,
+      key_digest: saved.key_digest,
     }
 
     is_consistent =

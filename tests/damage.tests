@@ -3,7 +3,7 @@
 import batches { Finding, Options, Report }
 import json
 import random
-import ./importer { accept, ample_budget, positions, reject_if_any }
+import ./importer { accept, ample_budget, plenty, positions, reject_if_any }
 
 // Later versions have to go on reading these. In the first, items 3 to 6 are being searched. In the
 // second, the reply to a probe was lost. The third has given up.
@@ -13,6 +13,9 @@ const given_up = `{"stop":{"general_failure":"one"},"calls":2,"total_calls":2,"h
 
 // Both items failed, and then the first was named and failed again.
 const retried = `{"stop":"finished","calls":1,"total_calls":3,"has_kept_order":false,"planner":{"sizer":{"max_size":1,"typical_gap":1,"accepted_since_failure":0},"trusts_hints":true},"streak":[0],"excused":[],"outcomes":[{"failed":"again"},{"failed":"one"}]}`
+
+// The keys are "0" and "1". Their digest was worked out by another program.
+const keyed = `{"stop":"out_of_calls","calls":1,"total_calls":1,"has_kept_order":true,"key_digest":"KdSx7WUpM56JfaG2IxqQdl/YqGI6Ctz8LhLZzcFpfBk=","planner":{"sizer":{"max_size":1,"typical_gap":1,"accepted_since_failure":1},"trusts_hints":true},"streak":[],"excused":[],"outcomes":[{"succeeded":0},{"unsettled":"not_applied"}]}`
 
 fn read(text: Str) -> Report<Int, Text> { json.decode_saved<Report<Int, Text>>(text) }
 
@@ -30,8 +33,22 @@ test "a job goes on from text that this version wrote" {
   expect report.total_calls == 5
 }
 
+fn key_of(item: Int) -> Text { "{item}" }
+
+test "a job with keys goes on from text that this version wrote" {
+  var report = read(keyed)
+  batches.resume(positions(2), edit report, plenty, accept, key_of: key_of)
+  expect report.results() == [(0, 0), (1, 10)]
+}
+
+test "text from before there were keys opens as a job without them" {
+  var report = read(each(searching, probing, given_up, retried))
+  items = positions(report.outcomes.size)
+  expect batches.resume(items, edit report, plenty, accept, key_of: key_of) fails :unexpected_keys
+}
+
 test "text that's cut short anywhere is refused" {
-  text = each(searching, probing, given_up, retried)
+  text = each(searching, probing, given_up, retried, keyed)
   expect json.encode(read(text)) == text
   for size in 0..text.size { expect read(text[..size]) fails json.Error { .. } }
 }
@@ -49,6 +66,7 @@ test "text that isn't a report is refused" {
     searching.replace(`"succeeded":10`, `"succeeded":"ten"`),
     searching.replace(`"max_size":8`, `"max_size":0`),
     searching.replace(`"streak":[2]`, `"streak":[-1]`),
+    keyed.replace("KdSx", ""),
   )
 
   expect read(text) fails json.Error { .. }
