@@ -1,0 +1,56 @@
+import sim
+import system { FakeDisk, FakeStdout }
+import tasks
+
+// Keeps the ids of the rows that were applied, and outlasts the death of a run.
+port Table {
+  insert(id: Str)
+}
+
+shared type FakeTable { ids: List<Text> = [] }
+
+FakeTable is Table {
+  fn insert(edit self, id: Str) { @ids.push(id) }
+}
+
+with Table = FakeTable {}, Fs, Disk, FileInfo, FileControl = FakeDisk.new()
+
+fn rows_of(ids: Str) -> List<Row> { ids.words().map(id => Row { id, amount: "1" }) }
+
+fn six_rows() -> List<Row> { rows_of("0 1 2 3 4 5") }
+
+fn insert_all(batch: [Row]) -> Answer<Int, Text> {
+  for row in batch { Table.insert(row.id) }
+  parse_amounts(batch)
+}
+
+test "left alone, the job finishes in three runs" {
+  var stdout = FakeStdout.new()
+  with Console = edit stdout {
+    for _ in 0..3 { expect main() == 0 }
+  }
+
+  expect stdout.out.utf8_lossy().lines() == [
+    "the budget of calls ran out, after 2 calls",
+    "the budget of calls ran out, after 4 calls",
+    "every item is settled, after 6 calls",
+  ]
+}
+
+test "after a run has died, no start makes a call, and each says that a record was lost" {
+  sim.allow_panics(1)
+  fatal = each(0..4)
+  for _ in 0..fatal / 2 { _ = run_once(six_rows(), insert_all) }
+  expect tasks.isolated(() => run_once(six_rows(), batch => {
+    answer = insert_all(batch)
+    if batch[0].id == "{fatal}" { panic("the process dies") }
+    answer
+  })) fails tasks.StopReport { .. }
+
+  for _ in 0..2 {
+    expect run_once(six_rows(), insert_all) fails problem
+      and "{problem}".contains("a run's record was lost")
+  }
+
+  expect Table.ids == six_rows()[..=fatal].map(row => row.id)
+}
