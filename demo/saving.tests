@@ -54,3 +54,37 @@ test "after a run has died, no start makes a call, and each says that a record w
 
   expect Table.ids == six_rows()[..=fatal].map(row => row.id)
 }
+
+// No row has gone in twice, and the job knows of each that has, or else says that it lost a record.
+fn check_no_harm() {
+  expect Table.ids == six_rows()[..min(Table.ids.size, 6)].map(row => row.id)
+  report = run_once(six_rows(), _ => :unavailable("down")) catch problem {
+    expect "{problem}".contains("a run's record was lost")
+    return
+  }
+
+  expect report.results().size == Table.ids.size
+}
+
+test "whenever the process dies, the power fails or the disk does, no row is applied twice" {
+  loses_power = each(false, true)
+  simulate(() => sim.with_crashes(() => {
+    for _ in 0..4 {
+      if loses_power { Disk.restart(0) }
+      _ = run_once(six_rows(), insert_all) catch _ {}
+    }
+  }))
+
+  check_no_harm()
+}
+
+test "starts that overlap apply no row twice" {
+  simulate(only: [], () => {
+    _ = tasks.map_index(3, _ => {
+      _ = run_once(six_rows(), insert_all) catch _ {}
+    })
+  })
+
+  expect not Table.ids.is_empty()
+  check_no_harm()
+}
