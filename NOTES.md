@@ -40,5 +40,6 @@ A job is a run and the runs that resume it. To name an item is to ask, when resu
 - If items further on are tried while a search is under way, the search goes on afterward, unless one of its own items was among those that failed.
 - If there are several reasons to refuse a resumption, the list's length comes first, then its keys, then an order that was given up, then the finding. After those come a named position outside the list, naming with `keep_order`, and a named item that was applied. A refusal for a position gives the first such one that was named. A finished job is refused like any other.
 - Keys are compared byte for byte, and may be empty or equal. A job has keys from its start or never, even if its list is empty.
+- README.md's saving example also says that a run's record was lost if that run is still going, died before its first call, or died between saving its report and removing the mark. A report that can't be saved leaves the mark, and one that can't be read doesn't.
 - A run that settles its last item with its last call, or with a finding, has finished, and isn't out of calls.
 - `failures()` lists the causes in the order of their first items, and each one's positions in input order.

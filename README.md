@@ -75,41 +75,76 @@ Positions are indexes into your list. Its fields are read-only.
 | `stop` | `:finished`, `:out_of_calls`, `:general_failure(cause)`, `:unavailable(cause)`, `:unknown(cause)` or `:wrong_result_count(counts)`. It prints as a message. |
 
 ## Resuming and saving
-A *job* is a run and the runs that resume it. `resume` takes the same whole list and the last report, and replaces that report with a new one on the whole list. With `parse_all` from above:
+A *job* is a run and the runs that resume it. `resume` takes the same whole list and the last report, and replaces that report with a new one on the whole list. This program, demo/saving.stet, makes one run each time that it's started:
 
 ```stet
+import local/batches { Answer, Options, Report }
 import io
 import json
-import local/batches { Answer, Options, Report }
 
-const input: List<Text> = ["10", "20", "thirty", "40"]
-const options = Options { max_calls: 2, keep_order: true }
+data Row { id: Text, amount: Text }
 
-fn start() {
-  report = batches.run(input, options, parse_all)
-  io.save("job.json", json.encode(report))
-  Console.print("{report.stop}, after {report.total_calls} calls")
+fn row_key(row: Row) -> Text { row.id }
+
+const options = Options { max_calls: 2, keep_order: true, max_batch_size: 1 }
+const report_file: Path = "job.json"
+const mark_file: Path = "job.under-way"
+
+data RecordLost {}
+
+RecordLost is Shown {
+  fn text(self) -> LogLine {
+    "a run's record was lost, unless that run is still under way"
+  }
 }
 
-// This may be another process, on another day.
-fn go_on() {
-  var report = json.decode_saved<Report<Int, Text>>(io.read("job.json"))
-  batches.resume(input, edit report, options, parse_all)
-  io.save("job.json", json.encode(report))
-  Console.print("{report.stop}, after {report.total_calls} calls")
+// Starts the job, or goes on with it. The job is marked as under way until the new report is saved.
+fn run_once(rows: [Row], apply: fn([Row]) -> Answer<Int, Text>) -> Report<Int, Text> {
+  io.save_new(mark_file, "") catch io.Error { reason: :exists, .. } { fail RecordLost {} }
+  report = next_report(rows, apply) catch problem {
+    io.remove(mark_file)
+    fail problem
+  }
+
+  io.save(report_file, json.encode(report))
+  io.remove(mark_file)
+  report
+}
+
+// This only fails before any call is made: on a refusal, or if the last report can't be read.
+fn next_report(rows: [Row], apply: fn([Row]) -> Answer<Int, Text>) -> Report<Int, Text> {
+  if not io.exists(report_file) { return batches.run(rows, options, apply, key_of: row_key) }
+
+  var report = json.decode_saved<Report<Int, Text>>(io.read(report_file))
+  batches.resume(rows, edit report, options, apply, key_of: row_key)
+  report
+}
+
+fn parse_amounts(rows: [Row]) -> Answer<Int, Text> {
+  var amounts = List<Int>()
+  for row in rows {
+    amounts.push(row.amount.to_int() else return :rejected("not a number"))
+  }
+
+  :accepted(amounts)
 }
 
 fn main() {
-  start()
-  go_on()
+  rows = List.filled_by(6, number => Row { id: "row {number}", amount: "{number}0" })
+  report = run_once(rows, parse_amounts)
+  Console.print("{report.stop}, after {report.total_calls} calls")
 }
 ```
+Three starts print:
 ```
 the budget of calls ran out, after 2 calls
-every item is settled, after 4 calls
+the budget of calls ran out, after 4 calls
+every item is settled, after 6 calls
 ```
 
-**You have to bring the same items, apart from corrections, and the newest report.** Without keys, only the list's length is checked, and an older report would have items applied again. **A process that dies during a run loses that run's record,** so its last saved report doesn't know what that run applied.
+**You have to bring the same items, apart from corrections, and the newest report.** Keys check the items, but nothing checks the report, and an older one would have items applied again.
+
+**A process that dies during a run loses that run's record,** so its last saved report doesn't know what that run applied. That's why the example marks the job as under way, and makes no call if it finds the mark. Don't just remove a mark that's left behind. Once you're sure that no run is going, look up which items went in, remove both files, and start a new job with the rest.
 
 A report is `Json` if your results and causes are. The text doesn't hold your items or their keys. Text that's cut short, isn't a report or contradicts itself fails with a `json.Error`. There's no checksum, so an edit that leaves it consistent isn't noticed.
 

@@ -55,6 +55,18 @@ test "after a run has died, no start makes a call, and each says that a record w
   expect Table.ids == six_rows()[..=fatal].map(row => row.id)
 }
 
+test "a refusal leaves no mark, so the job goes on with the right list" {
+  _ = run_once(six_rows(), insert_all)
+  expect run_once(rows_of(each("5 4 3 2 1 0", "0 1 2")), insert_all) fails batches.Refusal(_)
+  expect run_once(six_rows(), insert_all).total_calls == 4 and Table.ids == ["0", "1", "2", "3"]
+}
+
+test "a report that can't be read leaves no mark, and doesn't start the job again" {
+  io.save(report_file, "hello")
+  expect run_once(six_rows(), insert_all) fails json.Error { .. }
+  expect Table.ids.is_empty() and not io.exists(mark_file)
+}
+
 // No row has gone in twice, and the job knows of each that has, or else says that it lost a record.
 fn check_no_harm() {
   expect Table.ids == six_rows()[..min(Table.ids.size, 6)].map(row => row.id)
@@ -87,4 +99,13 @@ test "starts that overlap apply no row twice" {
 
   expect not Table.ids.is_empty()
   check_no_harm()
+}
+
+const readme: Str = embed "../README.md"
+const program: Str = embed "saving.stet"
+
+test "README.md shows this very program" {
+  (_, example) = program.cut('\n')
+  expect example is some(code)
+    and readme.contains(code.replace("import batches", "import local/batches"))
 }
