@@ -112,6 +112,12 @@ pub fn Report.failures<Output: Owned, Cause: Owned + Copy + Key>(self) -> Map<Ca
   groups
 }
 
+// Returns the items that were rejected alone, and are only `not_applied` because their streak looks
+// general. They're grouped and ordered as in `failures`.
+pub fn Report.suspects<Output: Owned, Cause: Owned + Copy + Key>(self) -> Map<Cause, List<Int>> {
+  Map()
+}
+
 pub fn Report.unsettled(self) -> Unsettled {
   claim result.not_applied == range_list(0, @outcomes.size)
     .filter(position => @outcomes[position] is :unsettled(:not_applied))

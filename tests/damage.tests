@@ -47,6 +47,12 @@ test "text from before there were keys opens as a job without them" {
   expect batches.resume(items, edit report, plenty, accept, key_of: key_of) fails :unexpected_keys
 }
 
+test "text from before there were suspects gives them too" {
+  expect read(probing).suspects().into_list() == [("one", [1]), ("two", [2])]
+  expect read(given_up).suspects().into_list() == [("zero", [0]), ("one", [1])]
+  expect read(searching).suspects().is_empty()
+}
+
 test "text that's cut short anywhere is refused" {
   text = each(searching, probing, given_up, retried, keyed)
   expect json.encode(read(text)) == text
