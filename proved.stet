@@ -353,6 +353,40 @@ pub fn job_forgets_old_rejections(
   report
 }
 
+// The rest of a job, from any report. An item that the report shows as not applied is only blamed
+// if it's sent again, or the report listed it as a suspect.
+pub fn report_hides_no_rejection(
+  items: [Int],
+  shown: Report<Int, Text>,
+  later: [Options],
+) -> Report<Int, Text> {
+  claim if succeeds {
+    every position, outcome in shown.outcomes {
+      if outcome is :unsettled(:not_applied) and result.outcomes[position] is :failed(cause) {
+        batches.is_borne_out<Int, Int, Text>(position, result.outcomes[position])
+          or (shown.suspects().get(cause) is some(group) and group.has(position))
+      }
+    }
+  }
+
+  var report = copy shown
+  for options in later {
+    invariant report.outcomes.size == shown.outcomes.size
+    invariant every position in 0..shown.outcomes.size {
+      if report.recorded(position) is :failed(_) {
+        batches.is_borne_out<Int, Int, Text>(position, report.recorded(position))
+          or identical(report.recorded(position), shown.recorded(position))
+      }
+    }
+
+    finding = Service.look_up(report.unsettled().maybe_applied)
+    retry = Service.choose_retry()
+    batches.resume(items, edit report, options, batch => Service.apply(batch), finding, retry)
+  }
+
+  report
+}
+
 spec fn is_borne_out_since_named(position: Int, outcome: Outcome<Int, Text>) -> Bool {
   after Service.choose_retry() returned retry {
     if retry.has(position) { batches.is_borne_out<Int, Int, Text>(position, outcome) }

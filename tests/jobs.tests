@@ -24,14 +24,18 @@ fn Model.has_streak(self, options: Options, extra: Int) -> Bool {
   options.give_up_after is some(limit) and @streak.size >= limit + extra
 }
 
+fn Model.cause_of(self, item: Int) -> Text {
+  :failed(cause) = @items[item] else panic("the streak's items have failed")
+  cause
+}
+
 // Why the run has to stop now, or none if it has to make another call.
 fn Model.reason_to_stop(self, options: Options) -> Stop<Text>? {
   if @ending is some(stop) { return stop }
 
   is_done = not @items.has(:unsettled(:not_applied))
   if @has_streak(options, extra: if options.keep_order or is_done { 0 } else { 8 }) {
-    :failed(cause) = @items[@streak[@streak.size - 1]] else panic("the streak's items have failed")
-    return :general_failure(cause)
+    return :general_failure(@cause_of(@streak[@streak.size - 1]))
   }
 
   if is_done { :finished } else if @calls == options.max_calls { :out_of_calls } else { none }
@@ -84,10 +88,12 @@ fn Model.answer(
 fn Model.check(self, report: Report<Int, Text>, options: Options) {
   var outcomes = copy @items
   for item in @in_doubt { outcomes[item] = :unsettled(:maybe_applied) }
-  if @has_streak(options, extra: 0) {
-    for item in @streak { outcomes[item] = :unsettled(:not_applied) }
-  }
+  suspects: List<Int> = if @has_streak(options, extra: 0) { @streak.sorted() } else { [] }
+  for item in suspects { outcomes[item] = :unsettled(:not_applied) }
 
+  // No two calls give the same cause.
+  expect report.suspects().keys() == suspects.map(item => @cause_of(item))
+  expect report.suspects().values().flat_map(group => group) == suspects
   expect report.outcomes == outcomes and report.stop == @reason_to_stop(options)
   expect report.calls == @calls and report.total_calls == @total_calls
   expect @calls <= ample_budget(@items.size, options.max_batch_size)
