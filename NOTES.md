@@ -18,6 +18,7 @@ A job is a run and the runs that resume it. To name an item is to ask, when resu
 10. Saved text that's cut short, isn't a report or contradicts itself is refused, and never causes a panic.
 11. Once I've named an item, it's never blamed for a rejection from before I named it.
 12. If I give keys, a list whose keys differ or have moved gets no call, as far as a digest can tell.
+13. An item that my report shows as not applied is never blamed later without being sent again, unless that report listed it as a suspect.
 
 ## Other rules
 - A batch is never empty, and is always a run of neighboring items. Calls are made one at a time.
@@ -42,4 +43,4 @@ A job is a run and the runs that resume it. To name an item is to ask, when resu
 - Keys are compared byte for byte, and may be empty or equal. A job has keys from its start or never, even if its list is empty.
 - README.md's saving example also says that a run's record was lost if that run is still going, died before its first call, or died between saving its report and removing the mark. A report that can't be saved leaves the mark, and one that can't be read doesn't.
 - A run that settles its last item with its last call, or with a finding, has finished, and isn't out of calls.
-- `failures()` lists the causes in the order of their first items, and each one's positions in input order.
+- `failures()` and `suspects()` list the causes in the order of their first items, and each one's positions in input order.

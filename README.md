@@ -22,6 +22,7 @@ fn main() {
 
   for (position, number) in report.results() { Console.print("row {position} is {number}") }
   for cause, positions in report.failures() { Console.print("{cause}: rows {positions}") }
+  for cause, positions in report.suspects() { Console.print("{cause}, perhaps: rows {positions}") }
   if report.stop is not :finished {
     unsettled = report.unsettled()
     Console.print("Stopped early: {report.stop}")
@@ -56,7 +57,7 @@ The function may be a closure, wait and use ports. It can't fail, since you'd lo
 | `max_batch_size` | none | The most items in a batch. Set it if your service has a limit, since a run doesn't learn one, and takes several times the calls without it. |
 | `give_up_after` | 20 | How many items in a row have to fail alone for the failures to look general. With `none`, every item is tried. |
 
-When failures look general, a run that keeps the order stops at once. Any other first tries up to eight items spread over the rest of the list, and carries on if one is accepted. If it stops, the items of that streak are unsettled and not failed. If they really are bad, resume with a larger `give_up_after`, or `none`.
+When failures look general, a run that keeps the order stops at once. Any other first tries up to eight items spread over the rest of the list, and carries on if one is accepted. If it stops, the items of that streak are unsettled and not failed, and the report lists them as *suspects*. **After a correction or an outage, name the suspects as you resume,** or they can be blamed for their old rejections without being sent again. Or else, if they really are bad, resume with a larger `give_up_after`, or `none`.
 
 The first batch is as large as it may be. Batches then shrink as failures come closer together, and double while none do. One bad item in a thousand takes at most 20 calls, or 9 with a right hint. In the tests, scattered failures take at least a fifth fewer calls than plain halving, and under 1.2 calls an item even when half are bad.
 
@@ -68,6 +69,7 @@ Positions are indexes into your list. Its fields are read-only.
 | `outcomes` | For each item, in input order: `:succeeded(result)`, `:failed(cause)` or `:unsettled(effect)`. |
 | `results()` | The position and result of each item that succeeded, in input order. |
 | `failures()` | A Map from each cause to the positions of its items. |
+| `suspects()` | The items that were rejected alone, and are only `not_applied` because their streak looks general. They're grouped and ordered as in `failures()`. |
 | `unsettled()` | The positions that are `not_applied`, which are safe to send again, and those that are `maybe_applied`, which you should look up first. |
 | `into_outcomes()` | Gives up the report for its outcomes, if you need to take results that can't be copied. |
 | `calls` | How many calls this run made. |
@@ -186,7 +188,7 @@ Each named item goes back to `not_applied`, with any cause forgotten, and leaves
 
 - **A batch is still a run of neighboring items, so scattered corrections take a call each.** Allow for that in `max_calls`.
 - The run can't have `keep_order`, though earlier ones may have, and you can't name an item that was applied.
-- Name every item that you correct. One that's `not_applied` because its streak looked general can otherwise still be blamed for its old rejection.
+- Name every item that you correct, and after an outage every suspect, as in `retry: report.suspects().values().flat_map(group => group)`. A suspect is `not_applied`, but can otherwise still be blamed for its old rejection. A job that keeps the order needn't name its suspects, since it only has any after `:general_failure`, and those are sent again.
 - A job that had finished starts its streak from nothing. If `give_up_after` named items in a row fail again, that looks general like any other streak.
 
 ### Refusals

@@ -210,10 +210,10 @@ spec fn may_have_applied(item: Int) -> Bool {
 
 pub fn list_outcomes(
   report: Report<Int, Text>,
-) -> (List<(Int, Int)>, Map<Text, List<Int>>, Unsettled) {
+) -> (List<(Int, Int)>, Map<Text, List<Int>>, Map<Text, List<Int>>, Unsettled) {
   claim never panics
 
-  (report.results(), report.failures(), report.unsettled())
+  (report.results(), report.failures(), report.suspects(), report.unsettled())
 }
 
 fn keys_if(has_keys: Bool) -> (fn(Int) -> Text)? {

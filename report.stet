@@ -115,7 +115,39 @@ pub fn Report.failures<Output: Owned, Cause: Owned + Copy + Key>(self) -> Map<Ca
 // Returns the items that were rejected alone, and are only `not_applied` because their streak looks
 // general. They're grouped and ordered as in `failures`.
 pub fn Report.suspects<Output: Owned, Cause: Owned + Copy + Key>(self) -> Map<Cause, List<Int>> {
-  Map()
+  claim every position, outcome in @outcomes {
+    if outcome is :unsettled(_) and @recorded(position) is :failed(cause) {
+      result.get(cause) is some(group) and group.has(position)
+    }
+  }
+
+  claim every cause, group in result {
+    every position in group {
+      0 <= position < @outcomes.size
+        and @outcomes[position] is :unsettled(:not_applied)
+        and @recorded(position) is :failed(given)
+        and given == cause
+    }
+  }
+
+  claim every _, group in result {
+    group.size > 0 and every i in 1..group.size { group[i - 1] < group[i] }
+  }
+
+  var groups = Map<Cause, List<Int>>()
+  for position in 0..@outcomes.size {
+    invariant every _, group in groups {
+      group.size > 0
+        and group[group.size - 1] < position
+        and every i in 1..group.size { group[i - 1] < group[i] }
+    }
+
+    if @bookmark.excused.get(position) is some(cause) {
+      groups.get_or_insert(cause, []).push(position)
+    }
+  }
+
+  groups
 }
 
 pub fn Report.unsettled(self) -> Unsettled {
