@@ -23,12 +23,22 @@ pub fn Sizer.new(max_size: BatchSize) -> Sizer {
   Sizer { max_size, typical_gap: max_size, accepted_since_failure: 0 }
 }
 
-pub fn Sizer.set_max_size(edit self, max_size: BatchSize) { @max_size = max_size }
+pub fn Sizer.set_max_size(edit self, max_size: BatchSize) {
+  // A new limit never makes the next batch larger, and only makes it smaller if it has to.
+  claim @max_size == max_size and @size() == min((old self).size(), max_size)
+
+  @max_size = max_size
+}
 
 // Once the good items outlast the typical gap, each accepted batch doubles the next.
 pub fn Sizer.size(self) -> BatchSize { min(max(@typical_gap, @accepted_since_failure), @max_size) }
 
-pub fn Sizer.note_accepted(edit self, count: Size) { @accepted_since_failure += count }
+pub fn Sizer.note_accepted(edit self, count: Size) {
+  // The size grows by no more than what was accepted.
+  claim (old self).size() <= @size() <= (old self).size() + count
+
+  @accepted_since_failure += count
+}
 
 pub fn Sizer.note_failure(edit self) {
   // Each gap counts as one longer here, or an empty one would erase all that was seen before. The

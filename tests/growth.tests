@@ -1,6 +1,7 @@
 // How batches grow when a job is resumed with a larger limit on their size.
 
 import batches { BatchSize, Options }
+import random
 import ./importer { Import, accept, import_with, plenty, read_back, reject_if_any }
 
 fn limited(max_batch_size: BatchSize?, max_calls: Size) -> Options {
@@ -47,4 +48,41 @@ test "a search that began before the limit was lowered goes on halving once it's
   job.resume(limited(10, max_calls: 20), accept)
   job.resume(limited(none, max_calls: 3), accept)
   expect sizes(job) == [400, 200, 100]
+}
+
+fn draw_limit(edit rng: random.Rng) -> BatchSize? {
+  if rng.below(4) == 0 { none } else { 1 + rng.below(1 << rng.below(8)) }
+}
+
+fn check_random_limits(seed: Int) {
+  var rng = random.new(seed)
+  count = 5000
+  bad = List.filled_by(rng.below(2) * rng.below(30), _ => rng.below(count))
+  var job = import_with(count, limited(1 + rng.below(20), max_calls: 1), accept)
+  var previous = sizes(job)[0], largest = previous
+  while job.report.stop is :out_of_calls {
+    limit = draw_limit(edit rng)
+    job.resume(
+      limited(limit, max_calls: 1 + rng.below(1 << rng.below(7))),
+      batch => reject_if_any(batch, item => bad.has(item)),
+    )
+
+    for batch in job.submitted {
+      expect batch.size <= 2 * if bad.is_empty() { previous } else { largest }
+      if bad.is_empty() {
+        expect batch.size >= min(min(previous, limit else count), count - batch[0])
+      }
+
+      previous = batch.size
+      largest = max(largest, batch.size)
+    }
+  }
+}
+
+test "batches at most double in 200 fixed jobs whose limits change" {
+  for seed in 0..200 { check_random_limits(seed) }
+}
+
+test "batches at most double, however the limit changes and whichever items are bad" (seed: Int) {
+  check_random_limits(seed)
 }
