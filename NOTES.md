@@ -26,7 +26,7 @@ A job is a run and the runs that resume it. To name an item is to ask, when resu
 - Failures look general when `give_up_after` items in a row have failed alone, with nothing accepted in between. Their causes aren't compared. So that many truly bad items at the end of a list stay unsettled, as does the rest of the list after them with `keep_order`, until the job is resumed with a larger limit.
 - An item that was rejected alone isn't tried again, unless it's named, or the job stops for general failure with that item in its streak. So an outage that's answered with `:rejected` and then ends can get good items blamed: by default up to 19, or 27 without `keep_order`.
 - A job doesn't learn a service's limit on the size of a batch. The caller sets `max_batch_size`.
-- A smaller `max_batch_size` holds at once. Under a larger one, batches grow from the size that they had reached.
+- A smaller `max_batch_size` holds at once. Under a larger one, or none, batches grow from the size that they had reached, which is at most the last run's limit, even if that run made no call. A search that's under way goes on halving, so its batches can be as large as the new limit allows.
 - Each caller chooses whether items may be applied out of order, with `keep_order`. A run without it counts as having gone without the order, even if it made no call.
 - A batch that's accepted with the wrong number of results stops the run, and its items are marked as maybe applied. It takes a finding like any other batch in doubt, and "not applied" is believed.
 - A hint that's outside its batch is ignored. Once a hint has misled a search, later ones are ignored until one turns out to have been right.

@@ -150,7 +150,7 @@ every item is settled, after 6 calls
 
 A report is `Json` if your results and causes are. The text doesn't hold your items or their keys. Text that's cut short, isn't a report or contradicts itself fails with a `json.Error`. There's no checksum, so an edit that leaves it consistent isn't noticed.
 
-**What carries over:** the batch size, a search that's under way, the trust in hints, the streak of lone failures and the trying of items further on. So failed items become unsettled if their streak later looks general, and a streak that was left unsettled is blamed once an item further on is accepted. But after `:general_failure` the streak starts from nothing, and its items are tried again. New options hold from the run's first call. Resuming a finished job makes no call and changes no outcome, unless you name items to try again.
+**What carries over:** the batch size, a search that's under way, the trust in hints, the streak of lone failures and the trying of items further on. So failed items become unsettled if their streak later looks general, and a streak that was left unsettled is blamed once an item further on is accepted. But after `:general_failure` the streak starts from nothing, and its items are tried again. New options hold from the run's first call, and if you raise or lift `max_batch_size`, batches grow from the size that they had reached, as in 10, 20, 40. Resuming a finished job makes no call and changes no outcome, unless you name items to try again.
 
 **If a batch is in doubt,** look up the items in `unsettled().maybe_applied`, and pass what you found as `finding`, the argument after your function. `:applied(results)`, with a result for each item in order, counts as if the batch had been accepted. `:not_applied` counts as if the service had been unavailable. A finding costs no call, and is recorded even with a budget of zero.
 

@@ -27,6 +27,12 @@ pub fn Sizer.set_max_size(edit self, max_size: BatchSize) {
   // A new limit never makes the next batch larger, and only makes it smaller if it has to.
   claim @max_size == max_size and @size() == min((old self).size(), max_size)
 
+  // Either figure can be far over the old limit, which says nothing of batches that large.
+  if max_size > @max_size {
+    @typical_gap = min(@typical_gap, @max_size)
+    @accepted_since_failure = min(@accepted_since_failure, @max_size)
+  }
+
   @max_size = max_size
 }
 
