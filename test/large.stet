@@ -93,6 +93,40 @@ fn check_saving(shape: Str, options: Options) {
   Console.print("{shape}: {text.size} bytes written and read in {elapsed}")
   if elapsed > 3 * time_limit { fail TooSlow { shape } }
   if read != report { fail WrongReport { shape } }
+
+  with_cause = read.failures().values() + read.suspects().values()
+  if with_cause.sum(group => group.size) != count - 1 { fail WrongReport { shape } }
+}
+
+fn key_of(item: Int) -> Text { "row {item}" }
+
+// Only the last two items are swapped, so every key has to be read to tell the lists apart.
+fn check_keys(shape: Str, options: Options) {
+  items = List.filled_by(count, item => item)
+  var swapped = copy items
+  swapped.swap(count - 2, count - 1)
+
+  started = Clock.monotonic()
+  var job = batches.run(
+    items,
+    Options { ..options, max_calls: 0 },
+    batch => answer(batch, _ => false),
+    key_of,
+  )
+  batches.resume(
+    swapped,
+    edit job,
+    options,
+    batch => answer(batch, _ => false),
+    key_of: key_of,
+  ) catch :wrong_keys {}
+  if job.total_calls > 0 { fail WrongReport { shape } }
+
+  batches.resume(items, edit job, options, batch => answer(batch, _ => false), key_of: key_of)
+  elapsed = Clock.monotonic() - started
+  Console.print("{shape}: started, refused and resumed in {elapsed}")
+  if elapsed > 3 * time_limit { fail TooSlow { shape } }
+  if job.stop is not :finished { fail WrongReport { shape } }
 }
 
 fn main() {
@@ -126,4 +160,6 @@ fn main() {
 
   check_saving("a long streak", Options { ..singly, keep_order: true, give_up_after: none })
   check_saving("a long streak that's excused", Options { ..singly, give_up_after: count - 1 })
+
+  check_keys("with keys", options)
 }
