@@ -216,7 +216,7 @@ These hold for any list and options, whatever your function answers. They're abo
 - Each batch is a run of neighboring items from your list, no larger than `max_batch_size`.
 - With `keep_order`, items are applied in input order, and a batch is only sent once each item before it has succeeded or been rejected alone.
 - An item that was applied, may have been, or was rejected alone is never submitted again.
-- A run ends, and doesn't panic, as long as your function returns and there's enough memory.
+- A run ends, and doesn't panic, as long as your function and any `key_of` return and there's enough memory.
 - A budget of `n * (log2(b) + 2)` is *ample*: it never runs out. Here `n` is the number of items, `b` is the smaller of `n` and `max_batch_size`, and the logarithm is rounded down. That's only a ceiling, and most runs take far fewer calls.
 
 **The outcomes**
@@ -226,6 +226,7 @@ These hold for any list and options, whatever your function answers. They're abo
 - An item that was rejected alone is blamed, unless it's in a streak that looks general when the run stops, for whatever reason.
 - An item that was applied, or may have been, is never reported as `not_applied`.
 - `results()`, `failures()` and `unsettled()` list just the items that `outcomes` says they should, each once, and each list of positions is in input order.
+- Each item in `suspects()` is `not_applied`, and was rejected alone for the cause that it's listed under. Each is listed once, and each cause's positions are in input order.
 
 **The reason for stopping**
 - No call follows `:unavailable`, `:unknown` or the wrong number of results. `stop` then gives that very answer, even if it came while items further on were being tried, and never gives one that didn't come.
@@ -248,10 +249,12 @@ These hold for any list and options, whatever your function answers. They're abo
 - `stop` passes on any answer that ends the run, and makes none up. It's `:finished` exactly when no item is unsettled, and tells you exactly when an item is in doubt. It's only `:out_of_calls` when they've all been used, and never with an ample budget.
 - Resuming a finished job, with nothing named, makes no call and changes no outcome.
 
-**A whole job,** of any number of runs, with any options, findings and named items
+**A whole job,** of any number of runs, with or without keys, and with any options, findings and named items
 - An item that succeeded is never submitted again. Nor is one that was reported in doubt, unless you found it not applied.
 - An item fails only if it was rejected alone, and has a cause that was given then.
 - Once you've named an item, it's never blamed for a rejection from before you named it.
+- An item that a report shows as `not_applied` is only blamed later if it's sent again and rejected alone, or that report listed it as a suspect, for that cause.
+- If you give keys, only a list whose keys have the same digest as the first run's gets a call. That other keys give another digest is only tested, and rests on SHA-256.
 
 **Saving**
 - No text causes a panic, either as it's read or in the run that resumes it.
@@ -260,16 +263,18 @@ These hold for any list and options, whatever your function answers. They're abo
 ### Where the proofs stop
 - They're checked for Int items, Int results and Text causes, with a function that may answer anything (proved.stet). The same code runs for your types.
 - They take your function's word for what it applied, and yours for what you found.
-- They know an item only by its position, and assume that you resume from the newest report. So equal items at different positions are different items, and a list in another order can have an item applied twice.
+- They know an item only by its position, and assume that you resume from the newest report. So equal items at different positions are different items, and a list in another order can have an item applied twice, unless its keys show the change.
 - An outage that's answered with `:rejected` can get good items blamed, and the run may still say `:finished`. That happens if the outage, the list or the budget ends before `give_up_after` items have failed alone, if the outage ends while items further on are being tried, or if you name part of its streak. Answer `:unavailable` when you can tell.
 
 ## What's only tested
 - That however a job is cut up by budgets, unavailability, lost replies or saving, it submits the same batches and ends with the same outcomes as one uncut run with the same other options and answers. Only batches that were unavailable or found not applied are repeated. If you name items, that holds from the run that names them until you next name any.
 - That a job with `keep_order` keeps the order from one run to the next.
 - When a resumed run gives up, and which refusal is given.
+- That `suspects()` lists every item of a streak that looks general.
+- That the saving example applies no item twice if it's killed, the power or the disk fails, or several copies start at once.
 - That a real report's text reads back as that report, and which texts are refused.
-- The numbers of calls under Options, with right, wrong and no hints, and how batches shrink and grow.
+- The numbers of calls under Options, with right, wrong and no hints, and how batches shrink and grow, also under a larger limit.
 - Which items are tried further on, and that those get a run past a long stretch of bad items.
 - That running the `not_applied` items again loses none and applies none twice, when replies can be lost. With `keep_order`, none of them comes before an item that was applied.
-- The order of the causes in `failures()`, and the messages that `stop` prints.
-- That the package's own work grows in proportion to the list. Five million items take it under a second, even in runs of 30 calls, and a few seconds to write and read back. Saving, a finding, naming items and resuming after a general failure can each go over the whole list. But naming one item in a finished job doesn't.
+- The order of the causes in `failures()` and `suspects()`, and the messages that `stop` prints.
+- That the package's own work grows in proportion to the list. Five million items take it under a second, even in runs of 30 calls, and a few seconds to write and read back. Saving, a finding, naming items and resuming after a general failure can each go over the whole list. But naming one item in a finished job doesn't. With keys, every run reads them all, which takes about a fifth of a second for five million short ones.

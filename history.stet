@@ -243,6 +243,8 @@ spec fn Report.settles_as(
   }
 }
 
+internal spec fn Report.has_key_digest(self, digest: Digest?) -> Bool { @key_digest == digest }
+
 spec fn Report.is_finished(self) -> Bool {
   @stop is :finished and every outcome in @outcomes { outcome is not :unsettled(_) }
 }

@@ -7,12 +7,14 @@
 
 import json
 import ./batches { Answer, Finding, Options, Outcome, Report, Unsettled }
+import ./keys { Digest, digest_of }
 import ./ledger { Span }
 
 pub port Service {
   apply(batch: [Int]) -> Answer<Int, Text>
   look_up(in_doubt: [Int]) -> Finding<Int>?
   choose_retry() -> List<Int>
+  read_again() -> List<Int>
 }
 
 pub fn submit_to_any_service(items: [Int], batch: Span) -> Answer<Int, Text> {
@@ -263,6 +265,7 @@ pub fn text_never_causes_a_panic(
   claim never panics
 
   var report = json.decode_saved<Report<Int, Text>>(text)
+  prove 0 <= report.total_calls <= 1 << 56
   resume_never_panics(items, edit report, options, finding, retry, has_keys)
 }
 
@@ -275,7 +278,12 @@ pub fn saving_loses_nothing(report: Report<Int, Text>) -> Report<Int, Text>? {
 
 // A whole job, of any number of runs, with any options, findings and named items. It ends at a
 // refusal.
-pub fn job_keeps_the_rules(items: [Int], first: Options, later: [Options]) -> Report<Int, Text> {
+pub fn job_keeps_the_rules(
+  items: [Int],
+  first: Options,
+  later: [Options],
+  has_keys: Bool,
+) -> Report<Int, Text> {
   // An item that succeeded is never submitted again.
   claim before batches.submit(_, batch) {
     every position in batch.start..batch.end { not was_accepted(position) }
@@ -291,7 +299,7 @@ pub fn job_keeps_the_rules(items: [Int], first: Options, later: [Options]) -> Re
     if outcome is :failed(_) { batches.is_borne_out<Int, Int, Text>(position, outcome) }
   }
 
-  var report = batches.run(items, first, batch => Service.apply(batch))
+  var report = batches.run(items, first, batch => Service.apply(batch), keys_if(has_keys))
   for options in later {
     invariant report.outcomes.size == items.size
     invariant every position in 0..items.size {
@@ -306,8 +314,17 @@ pub fn job_keeps_the_rules(items: [Int], first: Options, later: [Options]) -> Re
       }
     }
 
+    spec before = report
     finding = Service.look_up(report.unsettled().maybe_applied)
+    spec may_be_applied = finding is not some(:not_applied)
     retry = Service.choose_retry()
+    prove every position in 0..items.size {
+      if may_have_been_found_applied(position) {
+        before.outcomes[position] is :succeeded(_)
+          or (before.outcomes[position] is :unsettled(:maybe_applied) and may_be_applied)
+      }
+    }
+
     batches.resume(
       items,
       edit report,
@@ -315,9 +332,39 @@ pub fn job_keeps_the_rules(items: [Int], first: Options, later: [Options]) -> Re
       batch => Service.apply(batch),
       finding,
       retry,
+      keys_if(has_keys),
     ) catch _ {
+      prove identical(report, before)
       break
     }
+
+    prove report.outcomes.size == items.size
+    prove every position in 0..items.size {
+      if before.outcomes[position] is :succeeded(_) { before.recorded(position) is :succeeded(_) }
+    }
+
+    prove every position in 0..items.size {
+      if before.recorded(position) is :succeeded(_) { report.recorded(position) is :succeeded(_) }
+    }
+
+    prove every position in 0..items.size {
+      if before.outcomes[position] is :succeeded(_) { report.outcomes[position] is :succeeded(_) }
+    }
+
+    prove every position in 0..items.size {
+      if before.outcomes[position] is :unsettled(:maybe_applied) and may_be_applied {
+        report.outcomes[position] is :succeeded(_)
+      }
+    }
+
+    prove every position in 0..items.size {
+      if was_accepted(position) { report.outcomes[position] is :succeeded(_) }
+    }
+  }
+
+  prove report.outcomes.size == items.size
+  prove every position, outcome in report.outcomes {
+    if outcome is :failed(_) { identical(outcome, report.recorded(position)) }
   }
 
   report
@@ -328,6 +375,7 @@ pub fn job_forgets_old_rejections(
   items: [Int],
   first: Options,
   later: [Options],
+  has_keys: Bool,
 ) -> Report<Int, Text> {
   // However many runs ago an item was named, it's only blamed for a rejection since then.
   claim if succeeds {
@@ -336,7 +384,7 @@ pub fn job_forgets_old_rejections(
     }
   }
 
-  var report = batches.run(items, first, batch => Service.apply(batch))
+  var report = batches.run(items, first, batch => Service.apply(batch), keys_if(has_keys))
   for options in later {
     invariant report.outcomes.size == items.size
     invariant every position in 0..items.size {
@@ -347,11 +395,46 @@ pub fn job_forgets_old_rejections(
 
     finding = Service.look_up(report.unsettled().maybe_applied)
     retry = Service.choose_retry()
-    batches.resume(items, edit report, options, batch => Service.apply(batch), finding, retry)
+    batches.resume(
+      items,
+      edit report,
+      options,
+      batch => Service.apply(batch),
+      finding,
+      retry,
+      keys_if(has_keys),
+    )
   }
 
   report
 }
+
+// A job with keys, whose list may come back changed in any way before each run.
+pub fn job_checks_its_keys(items: [Int], first: Options, later: [Options]) -> Report<Int, Text> {
+  // Only a list whose keys have the first one's digest gets a call.
+  claim before batches.submit<Int, Int, Text>(given, _) { key_digest(given) == key_digest(items) }
+
+  var report = batches.run(items, first, batch => Service.apply(batch), key_of)
+  for options in later {
+    invariant report.has_key_digest(key_digest(items))
+
+    finding = Service.look_up(report.unsettled().maybe_applied)
+    retry = Service.choose_retry()
+    batches.resume(
+      Service.read_again(),
+      edit report,
+      options,
+      batch => Service.apply(batch),
+      finding,
+      retry,
+      key_of,
+    ) catch _ {}
+  }
+
+  report
+}
+
+fn key_digest(items: [Int]) -> Digest? { digest_of(items, key_of) }
 
 // The rest of a job, from any report. An item that the report shows as not applied is only blamed
 // if it's sent again, or the report listed it as a suspect.
@@ -359,6 +442,7 @@ pub fn report_hides_no_rejection(
   items: [Int],
   shown: Report<Int, Text>,
   later: [Options],
+  has_keys: Bool,
 ) -> Report<Int, Text> {
   claim if succeeds {
     every position, outcome in shown.outcomes {
@@ -381,7 +465,15 @@ pub fn report_hides_no_rejection(
 
     finding = Service.look_up(report.unsettled().maybe_applied)
     retry = Service.choose_retry()
-    batches.resume(items, edit report, options, batch => Service.apply(batch), finding, retry)
+    batches.resume(
+      items,
+      edit report,
+      options,
+      batch => Service.apply(batch),
+      finding,
+      retry,
+      keys_if(has_keys),
+    )
   }
 
   report

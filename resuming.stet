@@ -79,7 +79,10 @@ pub fn resume<Item, Output: Owned, Cause: Owned + Copy>(
       and earlier.can_retry(retry, found)
       and (retry.is_empty() or not options.keep_order))
   claim if fails { submit.calls.size == 0 and identical(report, earlier) }
+
+  // A job keeps its keys, and a list with others gets no call.
   claim report.key_digest == earlier.key_digest
+  claim before submit(_, _) { digest_of(items, key_of) == earlier.key_digest }
 
   // The budget and the count are this run's, and the new options hold from its first call.
   claim submit.calls.size <= options.max_calls
