@@ -24,17 +24,19 @@ fn insert_all(batch: [Row]) -> Answer<Int, Text> {
   parse_amounts(batch)
 }
 
-test "left alone, the job finishes in three runs" {
+test "left alone, the job finishes in three runs, and a fourth makes no call" {
   var stdout = FakeStdout.new()
   with Console = edit stdout {
-    for _ in 0..3 { expect main() == 0 }
+    for _ in 0..4 { expect main() == 0 }
   }
 
   expect stdout.out.utf8_lossy().lines() == [
     "the budget of calls ran out, after 2 calls",
     "the budget of calls ran out, after 4 calls",
     "every item is settled, after 6 calls",
+    "every item is settled, after 6 calls",
   ]
+  expect not io.exists(mark_file)
 }
 
 test "after a run has died, no start makes a call, and each says that a record was lost" {

@@ -29,6 +29,14 @@ test "a limit that was lowered and is lifted doesn't bring the old size back" {
   expect sizes(job) == [10, 20, 40, 80]
 }
 
+test "a limit that was lowered in a run of no calls is the size that batches grow from" {
+  var job = import_with(10_000, limited(100, max_calls: 3), accept)
+  job.resume(limited(5, max_calls: 0), accept)
+  job.report = read_back(job.report)
+  job.resume(limited(none, max_calls: 4), accept)
+  expect sizes(job) == [5, 10, 20, 40]
+}
+
 test "a finding doesn't change how batches grow under a larger limit" {
   var job = import_with(10_000, limited(10, max_calls: 100), accept)
   job.resume(limited(10, max_calls: 1), _ => :unknown("late"))

@@ -73,6 +73,15 @@ test "keys that only differ in where one ends are refused" {
   expect refusal_of(rows_of(["a", "bc"]), report, row_key) == :wrong_keys
 }
 
+test "keys are compared byte for byte, so items with equal ones can swap places" {
+  var rows = rows_of(["a", "a", "\u{e9}"])
+  var report = batches.run(rows, Options { ..any_order, max_calls: 1 }, answer, row_key)
+  expect refusal_of(rows_of(["a", "a", "e\u{301}"]), report, row_key) == :wrong_keys
+
+  rows.swap(0, 1)
+  expect resume_with_keys(rows, edit report) == ["a", "\u{e9}"] and report.stop is :finished
+}
+
 test "a job has keys from its start or never, even if its list is empty" {
   rows = rows_of(each([], [""], ["a", "b"]))
   without_keys = read_back(batches.run(rows, any_order, answer))

@@ -178,3 +178,18 @@ test "a search goes on after a named item before it" {
   )
   expect job.submitted[..2] == [[0], [4]] and job.report.stop is :finished
 }
+
+test "a batch of named items only ends a search if it's rejected" {
+  options = Options { ..plenty, keep_order: false }
+  var job = import_rejecting(16, Options { ..options, max_calls: 12 }, item => item is 0 | 1 | 15)
+  expect job.report.failures().into_list() == [("bad", [0, 1])]
+  expect job.submitted[11] == positions(16)[10..]
+
+  var still_bad = copy job
+  job.resume(options, batch => reject_if_any(batch, item => item == 15), retry: [0, 1])
+  expect job.submitted == [[0, 1], [10, 11, 12], [13], [14], [15]] and job.report.total_calls == 17
+
+  still_bad.resume(options, batch => reject_if_any(batch, item => item is 1 | 15), retry: [0, 1])
+  expect still_bad.submitted == [[0, 1], [0], [1], [10, 11, 12], [13, 14, 15], [13], [14], [15]]
+  expect still_bad.report.total_calls == 20
+}

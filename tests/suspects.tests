@@ -75,3 +75,52 @@ test "named items whose failures look general become suspects" {
   expect job.report.stop is :general_failure(_) and job.report.failures().is_empty()
   expect job.report.suspects().into_list() == [("x", [0, 4]), ("y", [2])]
 }
+
+// All 100 items are bad, and the job is resumed with a limit that its streak is already over.
+fn job_over_new_limit(first_budget: Size) -> Import {
+  patient = Options { ..any_order, max_calls: first_budget, give_up_after: none }
+  var job = import_rejecting(100, patient, _ => true)
+  job.resume(Options { ..any_order, give_up_after: 5 }, _ => :rejected("bad"))
+  expect job.report.stop == :general_failure("bad")
+  job
+}
+
+test "a streak that's five over a new limit gets three tries further on" {
+  job = job_over_new_limit(first_budget: 10)
+  expect job.submitted == [[43], [32], [21]]
+  expect job.report.suspects().into_list() == [("bad", positions(10) + [21, 32, 43])]
+}
+
+test "a streak that's eight over a new limit gets no tries further on" {
+  job = job_over_new_limit(first_budget: 13)
+  expect job.submitted.is_empty() and job.report.suspects().into_list() == [("bad", positions(13))]
+}
+
+test "naming one suspect gets the others blamed, even with a budget of zero" {
+  var job = import_rejecting(100, Options { ..any_order, max_calls: 20 }, _ => true)
+  expect job.report.suspects().into_list() == [("bad", positions(20))]
+
+  job.resume(Options { ..any_order, max_calls: 0 }, accept, retry: [0])
+  expect job.report.failures().into_list() == [("bad", positions(20)[1..])]
+  expect job.report.unsettled().not_applied == [0] + positions(100)[20..]
+  expect job.report.suspects().is_empty()
+  expect job.report.stop is :out_of_calls and job.report.total_calls == 20
+}
+
+test "suspects outlast a lost reply, and are only blamed if it's found applied" {
+  options = Options { ..any_order, give_up_after: 2 }
+  var job =
+    import_with(6, options, batch => if batch == [5] { :unknown("late") } else { :rejected("bad") })
+  expect job.report.suspects().into_list() == [("bad", [0, 1])]
+  expect job.report.unsettled().maybe_applied == [5]
+
+  var applied = copy job
+  job.resume(Options { ..options, max_calls: 0 }, accept, :not_applied)
+  expect job.report.unsettled().not_applied == positions(6)
+  expect job.report.suspects().into_list() == [("bad", [0, 1])]
+
+  applied.resume(Options { ..options, max_calls: 0 }, accept, :applied([50]))
+  expect applied.report.failures().into_list() == [("bad", [0, 1])]
+  expect applied.report.unsettled().not_applied == [2, 3, 4]
+  expect applied.report.results() == [(5, 50)] and applied.report.suspects().is_empty()
+}
