@@ -3,7 +3,7 @@
 
 pub module
 
-part history, report, resuming, running, saving
+part history, report, resuming, rules, running, saving
 
 import json { Json }
 import ./keys { Digest, digest_of }
@@ -75,120 +75,32 @@ pub fn run<Item, Output: Owned, Cause: Owned + Copy>(
   apply: fn([Item]) -> Answer<Output, Cause>,
   key_of: (fn(Item) -> Text)? = none,
 ) -> Report<Output, Cause> {
-  // The budget is never exceeded, and a run only says that it's out of calls when it is.
+  // It keeps the rules of every run, and begins with no streak.
+  claim terminates
   claim submit.calls.size <= options.max_calls
-  claim result.calls == submit.calls.size
-  claim if result.stop is :out_of_calls { result.calls == options.max_calls }
-
-  // A batch's positions are positions in the caller's list.
   claim before submit<Item, Output, Cause>(given, _) { identical(given, items) }
-
-  // An item that was applied, or may have been, is never submitted again.
   claim before submit(_, batch) {
-    every submit<Item, Output, Cause>(_, earlier) returned answer {
-      if may_have_applied(answer) { earlier.end <= batch.start or batch.end <= earlier.start }
-    }
+    may_submit<Item, Output, Cause>(batch, items.size, options, carried: [])
   }
 
-  // Nor is one that was rejected alone.
-  claim before submit(_, batch) {
-    every position in batch.start..batch.end {
-      not was_rejected_alone<Item, Output, Cause>(position)
-    }
-  }
+  claim is_true_report<Item, Output, Cause>(result, items.size, options, carried: [])
 
-  // Each item has one outcome, which the calls bear out, and no accepted item is left out.
-  claim result.outcomes.size == items.size
-  claim every position, outcome in result.outcomes {
-    is_borne_out<Item, Output, Cause>(position, outcome)
-  }
-
-  claim has_every_acceptance<Item, Output, Cause>(result.outcomes)
-  claim (result.stop is :finished)
-    == every outcome in result.outcomes { outcome is not :unsettled(_) }
-
-  // The calls also bear out what the report remembers for the next run.
-  claim every position in 0..items.size {
-    is_borne_out<Item, Output, Cause>(position, result.recorded(position))
-  }
-
-  claim result.total_calls == result.calls and result.has_kept_order == options.keep_order
-  claim result.key_digest == digest_of(items, key_of)
-
-  // Nothing is submitted after an answer that ends the run, and `stop` reports just those answers.
-  claim before submit(_, _) {
-    every submit<Item, Output, Cause>(_, earlier) returned answer { not ends_run(earlier, answer) }
-  }
-
-  claim agrees_with_answers<Item, Output, Cause>(result.stop)
-
-  // A caller who only reads `stop` never misses that an item may have been applied.
-  claim (result.stop is :unknown(_) | :wrong_result_count(_))
-    == any outcome in result.outcomes { outcome is :unsettled(:maybe_applied) }
-
-  // The items that were rejected alone are blamed, except those of a streak that looks general.
-  claim every position, outcome in result.outcomes {
-    (outcome is :failed(_))
-      == (was_rejected_alone<Item, Output, Cause>(position)
-        and not (is_in_streak<Item, Output, Cause>(position, carried: [])
-          and has_long_streak<Item, Output, Cause>(items.size, options, extra: 0, carried: [])))
-  }
-
-  // The run gives up as soon as its probes have failed too, or there's nothing left to probe.
-  claim before submit(_, _) {
-    not has_long_streak<Item, Output, Cause>(
-      items.size,
-      options,
-      extra: options.probes(),
-      carried: [],
-    )
-  }
-
-  claim if has_long_streak<Item, Output, Cause>(
-    items.size,
-    options,
-    extra: options.probes(),
-    carried: [],
-  ) {
-    result.stop is :general_failure(_)
-  }
-
-  claim if result.stop is :general_failure(cause) {
-    was_last_rejected_for<Item, Output, Cause>(cause)
-      and has_long_streak<Item, Output, Cause>(items.size, options, extra: 0, carried: [])
-      and (has_long_streak<Item, Output, Cause>(
-        items.size,
-        options,
-        extra: options.probes(),
-        carried: [],
-      )
-        or every position, outcome in result.outcomes {
-          outcome is :succeeded(_) or was_rejected_alone<Item, Output, Cause>(position)
-        })
-  }
-
-  // No batch is too large. If the order is kept, none comes before one that was applied.
-  claim before submit(_, batch) {
-    if options.max_batch_size is some(limit) { batch.end - batch.start <= limit }
-  }
-
-  claim before submit(_, batch) {
-    every submit<Item, Output, Cause>(_, earlier) returned answer {
-      if options.keep_order and may_have_applied(answer) { earlier.end <= batch.start }
-    }
-  }
-
-  // Nor is any item passed over, since a later run would then apply it out of order.
+  // No item is passed over, since a later run would then apply it out of order.
   claim before submit(_, batch) {
     if options.keep_order {
       every position in 0..batch.start { was_settled<Item, Output, Cause>(position) }
     }
   }
 
-  // Each call makes progress, so a large enough budget never runs out.
-  claim result.calls <= options.ample_budget(items.size)
-  claim if result.stop is :out_of_calls { options.max_calls < options.ample_budget(items.size) }
-  claim terminates
+  // Its own calls bear out each outcome, and what the report remembers for the next run.
+  claim every position, outcome in result.outcomes {
+    is_borne_out<Item, Output, Cause>(position, outcome)
+      and is_borne_out<Item, Output, Cause>(position, result.recorded(position))
+      and (result.recorded(position) is :failed(_))
+        == was_rejected_alone<Item, Output, Cause>(position)
+  }
+
+  claim result.total_calls == result.calls and result.key_digest == digest_of(items, key_of)
 
   ledger = Ledger<Output, Cause>.new(items.size)
   planner = Planner.new(options.first_batch_size(items.size))

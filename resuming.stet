@@ -80,41 +80,35 @@ pub fn resume<Item, Output: Owned, Cause: Owned + Copy>(
       and (retry.is_empty() or not options.keep_order))
   claim if fails { submit.calls.size == 0 and identical(report, earlier) }
 
-  // A job keeps its keys, and a list with others gets no call.
-  claim report.key_digest == earlier.key_digest
+  // It keeps the rules of every run. The budget is its own, and the new options hold from its first
+  // call, even for the streak that it carries over.
+  spec carried = earlier.streak_to_carry(found, retry)
+  claim terminates
+  claim submit.calls.size <= options.max_calls
+  claim before submit<Item, Output, Cause>(given, _) { identical(given, items) }
+  claim before submit(_, batch) {
+    may_submit<Item, Output, Cause>(batch, items.size, options, carried)
+  }
+
+  claim if succeeds {
+    is_true_report<Item, Output, Cause>(report, items.size, options, carried)
+  }
+
+  // A job keeps its length, its keys and its count of calls. A list with other keys gets no call.
+  claim report.outcomes.size == earlier.outcomes.size and report.key_digest == earlier.key_digest
+  claim if succeeds { report.total_calls == earlier.total_calls + report.calls }
   claim before submit(_, _) { digest_of(items, key_of) == earlier.key_digest }
 
-  // The budget and the count are this run's, and the new options hold from its first call.
-  claim submit.calls.size <= options.max_calls
-  claim if succeeds {
-    report.calls == submit.calls.size
-      and report.total_calls == earlier.total_calls + report.calls
-      and report.has_kept_order == (earlier.has_kept_order and options.keep_order)
-  }
-
-  claim before submit(_, batch) {
-    if options.max_batch_size is some(limit) { batch.end - batch.start <= limit }
-  }
-
-  // Only what was left to do or named is submitted, and nothing again once it may have been
-  // applied.
-  claim before submit<Item, Output, Cause>(given, _) { identical(given, items) }
+  // Only what was left to do or named is submitted.
   claim before submit(_, batch) {
     batch.end <= earlier.outcomes.size
       and every position in batch.start..batch.end { earlier.leaves_to_do(position, found, retry) }
   }
 
-  claim before submit(_, batch) {
-    every submit<Item, Output, Cause>(_, sent) returned answer {
-      if may_have_applied(answer) { sent.end <= batch.start or batch.end <= sent.start }
-    }
-  }
-
   // This run's calls bear out what became of those items. Each one that was found applied gets its
   // own result, and all the others are remembered as they were.
-  claim report.outcomes.size == earlier.outcomes.size
   claim if succeeds {
-    has_every_acceptance<Item, Output, Cause>(report.outcomes) and every position in 0..items.size {
+    every position in 0..items.size {
       if earlier.leaves_to_do(position, found, retry) {
         is_borne_out<Item, Output, Cause>(position, report.recorded(position))
       } else {
@@ -132,38 +126,12 @@ pub fn resume<Item, Output: Owned, Cause: Owned + Copy>(
     }
   }
 
-  // The streak carries over without the named items, and is judged by the new options.
-  spec carried = earlier.streak_to_carry(found, retry)
-  claim if succeeds {
-    every position, outcome in report.outcomes {
-      (outcome is :failed(_))
-        == (report.recorded(position) is :failed(_)
-          and not (is_in_streak<Item, Output, Cause>(position, carried)
-            and has_long_streak<Item, Output, Cause>(items.size, options, extra: 0, carried)))
-    }
-  }
-
-  // The reason to stop is true, as it is of a first run.
-  claim if succeeds {
-    agrees_with_answers<Item, Output, Cause>(report.stop)
-      and (report.stop is :finished)
-        == (every outcome in report.outcomes { outcome is not :unsettled(_) })
-      and (report.stop is :unknown(_) | :wrong_result_count(_))
-        == (any outcome in report.outcomes { outcome is :unsettled(:maybe_applied) })
-  }
-
-  claim if succeeds and report.stop is :out_of_calls {
-    report.calls == options.max_calls and options.max_calls < options.ample_budget(items.size)
-  }
-
   // A finished job stays as it is, unless an item is named.
   spec is_over = earlier.is_finished() and retry.is_empty()
   claim before submit(_, _) { not is_over }
   claim every position, outcome in earlier.outcomes {
     if is_over { identical(report.outcomes[position], outcome) }
   }
-
-  claim terminates
 
   key_digest = digest_of(items, key_of)
   if report.refusal(items.size, key_digest, options, finding) is some(refusal) { fail refusal }

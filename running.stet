@@ -17,31 +17,31 @@ fn carry_on<Item, Output: Owned, Cause: Owned + Copy>(
   spec at_start = (old ledger).outcomes
   spec carried = (old ledger).streak
 
-  // The budget is never exceeded, and a run only says that it's out of calls when it is.
+  // It keeps the rules of every run.
+  claim terminates
   claim submit.calls.size <= options.max_calls
-  claim result.calls == submit.calls.size and result.total_calls == result.calls
-  claim result.has_kept_order == options.keep_order and result.key_digest == key_digest
-  claim if result.stop is :out_of_calls { result.calls == options.max_calls }
-
-  // A batch's positions are positions in the caller's list.
   claim before submit<Item, Output, Cause>(given, _) { identical(given, items) }
-
-  // An item that was applied, or may have been, is never submitted again.
   claim before submit(_, batch) {
-    every submit<Item, Output, Cause>(_, earlier) returned answer {
-      if may_have_applied(answer) { earlier.end <= batch.start or batch.end <= earlier.start }
+    may_submit<Item, Output, Cause>(batch, items.size, options, carried)
+  }
+
+  claim is_true_report<Item, Output, Cause>(result, items.size, options, carried)
+
+  // Only open items are submitted. If the order is kept, none of them is passed over.
+  claim before submit(_, batch) {
+    batch.end <= items.size
+      and every position in batch.start..batch.end { is_open(at_start[position]) }
+  }
+
+  claim before submit(_, batch) {
+    if options.keep_order {
+      batch.end <= items.size and every position in 0..batch.start {
+        not is_open(at_start[position]) or was_settled<Item, Output, Cause>(position)
+      }
     }
   }
 
-  // Nor is one that was rejected alone, or that an earlier run settled.
-  claim before submit(_, batch) {
-    batch.end <= items.size and every position in batch.start..batch.end {
-      is_open(at_start[position]) and not was_rejected_alone<Item, Output, Cause>(position)
-    }
-  }
-
-  // What was settled is remembered. The calls bear out the rest, and no accepted item is left out.
-  claim result.outcomes.size == items.size
+  // What was settled is remembered, and the calls bear out the rest.
   claim every position, before in at_start {
     if is_open(before) {
       is_borne_out<Item, Output, Cause>(position, result.recorded(position))
@@ -51,89 +51,18 @@ fn carry_on<Item, Output: Owned, Cause: Owned + Copy>(
     }
   }
 
-  claim has_every_acceptance<Item, Output, Cause>(result.outcomes)
-  claim (result.stop is :finished)
-    == every outcome in result.outcomes { outcome is not :unsettled(_) }
+  claim every position, before in at_start {
+    (result.recorded(position) is :failed(_))
+      == (before is :failed(_) or was_rejected_alone<Item, Output, Cause>(position))
+  }
+
+  claim result.total_calls == result.calls and result.key_digest == key_digest
 
   // With nothing open, it makes no call, and can only excuse a streak.
   claim before submit(_, _) { (old ledger).remaining is not none }
   claim if (old ledger).remaining is none and carried.is_empty() {
     every position, before in at_start { identical(result.outcomes[position], before) }
   }
-
-  // Nothing is submitted after an answer that ends the run, and `stop` reports just those answers.
-  claim before submit(_, _) {
-    every submit<Item, Output, Cause>(_, earlier) returned answer { not ends_run(earlier, answer) }
-  }
-
-  claim agrees_with_answers<Item, Output, Cause>(result.stop)
-
-  // A caller who only reads `stop` never misses that an item may have been applied.
-  claim (result.stop is :unknown(_) | :wrong_result_count(_))
-    == any outcome in result.outcomes { outcome is :unsettled(:maybe_applied) }
-
-  // The items that were rejected alone are blamed, except those of a streak that looks general.
-  claim every position, outcome in result.outcomes {
-    (outcome is :failed(_))
-      == ((at_start[position] is :failed(_) or was_rejected_alone<Item, Output, Cause>(position))
-        and not (is_in_streak<Item, Output, Cause>(position, carried)
-          and has_long_streak<Item, Output, Cause>(items.size, options, extra: 0, carried)))
-  }
-
-  // The run gives up as soon as its probes have failed too, or there's nothing left to probe.
-  claim before submit(_, _) {
-    not has_long_streak<Item, Output, Cause>(items.size, options, extra: options.probes(), carried)
-  }
-
-  claim if has_long_streak<Item, Output, Cause>(
-    items.size,
-    options,
-    extra: options.probes(),
-    carried,
-  ) {
-    result.stop is :general_failure(_)
-  }
-
-  claim if result.stop is :general_failure(cause) {
-    was_last_rejected_for<Item, Output, Cause>(cause)
-      and has_long_streak<Item, Output, Cause>(items.size, options, extra: 0, carried)
-      and (has_long_streak<Item, Output, Cause>(
-        items.size,
-        options,
-        extra: options.probes(),
-        carried,
-      )
-        or every position, outcome in result.outcomes {
-          outcome is :succeeded(_)
-            or at_start[position] is :failed(_)
-            or was_rejected_alone<Item, Output, Cause>(position)
-        })
-  }
-
-  // No batch is too large. If the order is kept, none comes before one that was applied.
-  claim before submit(_, batch) {
-    if options.max_batch_size is some(limit) { batch.end - batch.start <= limit }
-  }
-
-  claim before submit(_, batch) {
-    every submit<Item, Output, Cause>(_, earlier) returned answer {
-      if options.keep_order and may_have_applied(answer) { earlier.end <= batch.start }
-    }
-  }
-
-  // Nor is any item passed over, since a later run would then apply it out of order.
-  claim before submit(_, batch) {
-    if options.keep_order {
-      batch.end <= items.size and every position in 0..batch.start {
-        not is_open(at_start[position]) or was_settled<Item, Output, Cause>(position)
-      }
-    }
-  }
-
-  // Each call makes progress, so a large enough budget never runs out.
-  claim result.calls <= options.ample_budget(items.size)
-  claim if result.stop is :out_of_calls { options.max_calls < options.ample_budget(items.size) }
-  claim terminates
 
   var calls = 0, stop: Stop<Cause>? = none
 
