@@ -313,6 +313,8 @@ pub fn job_keeps_the_rules(
       }
     }
 
+    // This repeats `resume_in_any_way`. Through that call, the prover loses what a refusal leaves
+    // alone, and reaches its limit on the invariant about findings.
     spec before = report
     finding = Service.look_up(report.unsettled().maybe_applied)
     retry = Service.choose_retry()
@@ -341,7 +343,20 @@ pub fn job_keeps_the_rules(
   report
 }
 
-// The same kind of job, in which no run is refused. A refusal names nothing.
+// One more run of a job, with any finding and any named items. Each job has its own loop over the
+// runs, since each needs its own invariant.
+fn resume_in_any_way(
+  items: [Int],
+  edit report: Report<Int, Text>,
+  options: Options,
+  keys: (fn(Int) -> Text)?,
+) {
+  finding = Service.look_up(report.unsettled().maybe_applied)
+  retry = Service.choose_retry()
+  batches.resume(items, edit report, options, batch => Service.apply(batch), finding, retry, keys)
+}
+
+// A whole job in which no run is refused. A refusal names nothing.
 pub fn job_forgets_old_rejections(
   items: [Int],
   first: Options,
@@ -364,17 +379,7 @@ pub fn job_forgets_old_rejections(
       }
     }
 
-    finding = Service.look_up(report.unsettled().maybe_applied)
-    retry = Service.choose_retry()
-    batches.resume(
-      items,
-      edit report,
-      options,
-      batch => Service.apply(batch),
-      finding,
-      retry,
-      keys_if(has_keys),
-    )
+    resume_in_any_way(items, edit report, options, keys_if(has_keys))
   }
 
   report
@@ -389,17 +394,7 @@ pub fn job_checks_its_keys(items: [Int], first: Options, later: [Options]) -> Re
   for options in later {
     invariant report.has_key_digest(key_digest(items))
 
-    finding = Service.look_up(report.unsettled().maybe_applied)
-    retry = Service.choose_retry()
-    batches.resume(
-      Service.read_again(),
-      edit report,
-      options,
-      batch => Service.apply(batch),
-      finding,
-      retry,
-      key_of,
-    ) catch _ {}
+    resume_in_any_way(Service.read_again(), edit report, options, key_of) catch _ {}
   }
 
   report
@@ -434,17 +429,7 @@ pub fn report_hides_no_rejection(
       }
     }
 
-    finding = Service.look_up(report.unsettled().maybe_applied)
-    retry = Service.choose_retry()
-    batches.resume(
-      items,
-      edit report,
-      options,
-      batch => Service.apply(batch),
-      finding,
-      retry,
-      keys_if(has_keys),
-    )
+    resume_in_any_way(items, edit report, options, keys_if(has_keys))
   }
 
   report
