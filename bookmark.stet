@@ -5,8 +5,8 @@ part of ledger
 // What a closed ledger knew besides its outcomes, which go to the caller.
 pub type Bookmark<Cause: Owned> {
   pub readonly streak: List<Size>,
-  // The cause of each item in the streak, if that was excused. Otherwise the outcomes have them.
-  pub readonly excused: Map<Size, Cause>,
+  // The cause of each item in the streak, if that looks general. Otherwise the outcomes have them.
+  pub readonly suspects: Map<Size, Cause>,
   pub readonly in_doubt: Span?,
   // These two spare each run of a job a walk over the whole list. No open item is outside `bounds`.
   bounds: Span?,
@@ -15,17 +15,17 @@ pub type Bookmark<Cause: Owned> {
 
 Bookmark<Cause: Owned + Equal> is Equal {
   fn equals(self, other: Self) -> Bool {
-    @streak == other.streak and @excused == other.excused and @in_doubt == other.in_doubt
+    @streak == other.streak and @suspects == other.suspects and @in_doubt == other.in_doubt
   }
 }
 
-// The outcome that the ledger had for an item, before any streak was excused.
+// The outcome that the ledger had for an item, in which a suspect has still failed.
 pub spec fn Bookmark.recorded<Cause: Owned, Output: Owned>(
   self,
   position: Int,
   outcome: Outcome<Output, Cause>,
 ) -> Outcome<Output, Cause> {
-  if @excused.get(position) is some(cause) { :failed(cause) } else { outcome }
+  if @suspects.get(position) is some(cause) { :failed(cause) } else { outcome }
 }
 
 // Whether a ledger can be made from this bookmark and these outcomes.
@@ -34,27 +34,27 @@ pub spec fn Bookmark.fits<Cause: Owned, Output: Owned>(
   outcomes: [Outcome<Output, Cause>],
 ) -> Bool {
   fits_streak = every position in @streak {
-    position < outcomes.size and (@excused.has(position) or outcomes[position] is :failed(_))
+    position < outcomes.size and (@suspects.has(position) or outcomes[position] is :failed(_))
   }
 
-  fits_excused = every position, _ in @excused {
+  fits_suspects = every position, _ in @suspects {
     position < outcomes.size and is_open(outcomes[position]) and @streak.has(position)
   }
 
   fits_bounds = (if @bounds is some(span) { span.end <= outcomes.size })
     and every position, outcome in outcomes {
-      if is_open(outcome) and not @excused.has(position) {
+      if is_open(outcome) and not @suspects.has(position) {
         @bounds is some(span) and span.has(position)
       }
     }
 
   fits_shortcuts = every from, to in @shortcuts {
     from < to <= outcomes.size
-      and every position in from..to { @excused.has(position) or not is_open(outcomes[position]) }
+      and every position in from..to { @suspects.has(position) or not is_open(outcomes[position]) }
   }
 
   fits_streak
-    and fits_excused
+    and fits_suspects
     and fits_bounds
     and fits_shortcuts
     and is_just_in_doubt(@in_doubt, outcomes)
@@ -64,7 +64,7 @@ pub spec fn Bookmark.fits<Cause: Owned, Output: Owned>(
 pub fn Bookmark.of<Cause: Owned, Output: Owned>(
   outcomes: [Outcome<Output, Cause>],
   take streak: List<Size>,
-  take excused: Map<Size, Cause>,
+  take suspects: Map<Size, Cause>,
   in_doubt: Span?,
 ) -> Bookmark<Cause>? {
   claim if result is some(bookmark) {
@@ -72,16 +72,16 @@ pub fn Bookmark.of<Cause: Owned, Output: Owned>(
   }
 
   is_in_streak = try marked(streak, outcomes.size)
-  is_sound = excused.all((position, _) => is_in_streak.get(position) == true)
-    and streak.all(position => if excused.is_empty() {
+  is_sound = suspects.all((position, _) => is_in_streak.get(position) == true)
+    and streak.all(position => if suspects.is_empty() {
       outcomes[position] is :failed(_)
     } else {
-      excused.has(position) and is_open(outcomes[position])
+      suspects.has(position) and is_open(outcomes[position])
     })
     and holds_just_in_doubt(in_doubt, outcomes)
   if not is_sound { return none }
 
-  Bookmark { streak, excused, in_doubt, bounds: whole_list(outcomes.size), shortcuts: Map() }
+  Bookmark { streak, suspects, in_doubt, bounds: whole_list(outcomes.size), shortcuts: Map() }
 }
 
 // Says of each item whether it's listed. Returns none if a position is repeated or out of range.
@@ -120,21 +120,21 @@ fn holds_just_in_doubt<Output: Owned, Cause: Owned>(
   }
 }
 
-// Returns the final outcomes. If the current streak is excused, its items are unsettled again.
+// Returns the final outcomes. If the streak looks general, its items are unsettled, as suspects.
 pub fn Ledger.close(
   take self,
-  excuse_streak: Bool,
+  looks_general: Bool,
 ) -> (List<Outcome<Output, Cause>>, Bookmark<Cause>) {
   claim result.0.size == old @outcomes.size
   claim every position, before in old @outcomes {
-    if excuse_streak and (old @streak).has(position) {
+    if looks_general and (old @streak).has(position) {
       before is :failed(_) and is_open(result.0[position])
     } else {
       identical(result.0[position], before)
     }
   }
 
-  claim if excuse_streak and old @streak.size > 0 {
+  claim if looks_general and old @streak.size > 0 {
     any outcome in result.0 { is_open(outcome) }
   }
 
@@ -147,11 +147,11 @@ pub fn Ledger.close(
     identical(result.1.recorded(position, result.0[position]), before)
   }
 
-  var outcomes = take @outcomes, excused = Map<Size, Cause>()
-  if excuse_streak {
+  var outcomes = take @outcomes, suspects = Map<Size, Cause>()
+  if looks_general {
     for position in @streak {
       if replace(edit outcomes[position], :unsettled(:not_applied)) is :failed(cause) {
-        excused[position] = cause
+        suspects[position] = cause
       }
     }
   }
@@ -160,7 +160,7 @@ pub fn Ledger.close(
     outcomes,
     Bookmark {
       streak: take @streak,
-      excused,
+      suspects,
       in_doubt: @in_doubt,
       bounds: @remaining,
       shortcuts: take @shortcuts,
@@ -181,8 +181,8 @@ pub fn Ledger.reopen<Output: Owned, Cause: Owned + Copy>(
     identical(outcome, (old bookmark).recorded(position, (old outcomes)[position]))
   }
 
-  Bookmark { streak, excused, in_doubt, bounds, shortcuts } = take bookmark
-  for position, cause in excused {
+  Bookmark { streak, suspects, in_doubt, bounds, shortcuts } = take bookmark
+  for position, cause in suspects {
     invariant count_succeeded(outcomes) == count_succeeded(old outcomes)
     invariant every at, before in old outcomes {
       identical(

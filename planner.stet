@@ -12,8 +12,12 @@ pub data Search {
   start: Size,
   end: Size,
   // The position that the batch function hinted at, if that item is still open.
-  suspect: Size?,
-} where if suspect is some(position) { position < end }
+  hinted: Size?,
+} where if hinted is some(position) { position < end }, `breaks a rule on "end" and "suspect"`
+
+// Saved text keeps the old name for `hinted`, and so does the message above, which is about that
+// text. It has nothing to do with a report's suspects.
+pub Search is Json { hinted as "suspect" }
 
 pub type Planner {
   pub readonly sizer: Sizer,
@@ -43,9 +47,9 @@ pub fn Planner.propose(self, remaining: Span) -> Span {
 fn Planner.size_from(self, start: Size) -> BatchSize {
   search = @search else return @sizer.size()
 
-  size = if @trusts_hints and search.suspect is some(suspect) {
-    // The items before the suspect go first, and then the suspect alone.
-    suspect - start
+  size = if @trusts_hints and search.hinted is some(hinted) {
+    // The items before the hinted one go first, and then that one alone.
+    hinted - start
   } else {
     // If this half is accepted, the culprit is in the other, which is halved without being tried.
     (search.end - start) / 2
@@ -61,8 +65,8 @@ pub fn Planner.note_accepted(edit self, batch: Span, remaining: Span?) {
 
   @sizer.note_accepted(batch.size())
   edit search = @search else return
-  if search.suspect is some(suspect) and batch.start <= suspect < batch.end {
-    search.suspect = none
+  if search.hinted is some(hinted) and batch.start <= hinted < batch.end {
+    search.hinted = none
     @trusts_hints = false
   }
 
@@ -77,10 +81,10 @@ pub fn Planner.note_rejected(edit self, batch: Span, hint: Int?) {
   }
 
   is_outside_search = @search is some(search) and not (search.start <= batch.start < search.end)
-  if not is_outside_search and @search is some(search) and search.suspect is some(suspect) {
-    if suspect >= batch.end {
+  if not is_outside_search and @search is some(search) and search.hinted is some(hinted) {
+    if hinted >= batch.end {
       @trusts_hints = false
-    } else if batch.size() == 1 and batch.start == suspect {
+    } else if batch.size() == 1 and batch.start == hinted {
       @trusts_hints = true
     }
   }
@@ -88,13 +92,13 @@ pub fn Planner.note_rejected(edit self, batch: Span, hint: Int?) {
   if batch.size() == 1 {
     if is_outside_search { @sizer.note_failure() } else { @end_search() }
   } else {
-    suspect: Size? = if hint is some(index) and 0 <= index < batch.size() {
+    hinted: Size? = if hint is some(index) and 0 <= index < batch.size() {
       batch.start + index
     } else {
       none
     }
 
-    @search = Search { start: batch.start, end: batch.end, suspect }
+    @search = Search { start: batch.start, end: batch.end, hinted }
   }
 }
 
@@ -112,7 +116,7 @@ pub spec fn Planner.max_size(self) -> Int { @sizer.max_size }
 // except for the first whose hint is followed.
 pub spec fn Planner.calls_to_settle(self, start: Size) -> Int {
   is_following_hint =
-    @search is some(search) and search.suspect is not none and search.start <= start
+    @search is some(search) and search.hinted is not none and search.start <= start
   halvings(@size_from(start)) + if @trusts_hints and not is_following_hint { 2 } else { 1 }
 }
 

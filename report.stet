@@ -57,7 +57,7 @@ pub type Report<Output: Owned, Cause: Owned> {
 
 Report is Equal
 
-// An item's outcome, except that one in an excused streak still has the failure that it was given.
+// An item's outcome, except that a suspect still has the failure that it was given.
 internal spec fn Report.recorded(self, position: Int) -> Outcome<Output, Cause> {
   @bookmark.recorded(position, @outcomes[position])
 }
@@ -142,7 +142,7 @@ pub fn Report.suspects<Output: Owned, Cause: Owned + Copy + Key>(self) -> Map<Ca
         and every i in 1..group.size { group[i - 1] < group[i] }
     }
 
-    if @bookmark.excused.get(position) is some(cause) {
+    if @bookmark.suspects.get(position) is some(cause) {
       groups.get_or_insert(cause, []).push(position)
     }
   }

@@ -6,7 +6,7 @@ type Problem = duplicate | too_long
 fn report_of<Output: Owned>(
   take outcomes: List<Outcome<Output, Problem>>,
 ) -> Report<Output, Problem> {
-  (_, bookmark) = Ledger<Output, Problem>.new(outcomes.size).close(excuse_streak: false)
+  (_, bookmark) = Ledger<Output, Problem>.new(outcomes.size).close(looks_general: false)
   Report {
     outcomes,
     calls: 0,

@@ -257,7 +257,7 @@ fn was_applied<Output: Owned, Cause: Owned>(
 
 // The report on an empty list.
 fn Report.empty() -> Report<Output, Cause> {
-  (outcomes, bookmark) = Ledger<Output, Cause>.new(0).close(excuse_streak: false)
+  (outcomes, bookmark) = Ledger<Output, Cause>.new(0).close(looks_general: false)
   Report {
     outcomes,
     calls: 0,

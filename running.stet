@@ -58,7 +58,7 @@ fn carry_on<Item, Output: Owned, Cause: Owned + Copy>(
 
   claim result.total_calls == result.calls and result.key_digest == key_digest
 
-  // With nothing open, it makes no call, and can only excuse a streak.
+  // With nothing open, it makes no call, and can only make suspects of a streak.
   claim before submit(_, _) { (old ledger).remaining is not none }
   claim if (old ledger).remaining is none and carried.is_empty() {
     every position, before in at_start { identical(result.outcomes[position], before) }
@@ -172,13 +172,13 @@ fn carry_on<Item, Output: Owned, Cause: Owned + Copy>(
   prove streak_length<Item, Output, Cause>(items.size, carried)
     == range_list(0, items.size).count(position => ledger.streak.has(position))
 
-  // A long streak is excused even if something else stopped the run before its probes were done.
+  // A long streak isn't blamed even if something else stopped the run before its probes were done.
   looks_general = options.next_move(ledger.failures_in_a_row()) is not :carry_on
   if stop is none and looks_general and ledger.last_cause() is some(cause) {
     stop = :general_failure(cause)
   }
 
-  (outcomes, bookmark) = ledger.close(excuse_streak: looks_general)
+  (outcomes, bookmark) = ledger.close(looks_general)
   Report {
     outcomes,
     calls,

@@ -12,6 +12,7 @@ data SavedReport<Output: Owned, Cause: Owned> {
   planner: Planner,
   in_doubt: Span?,
   streak: List<Size>,
+  // The suspects. These fields are the names in the saved text, so this one keeps its old name.
   excused: Map<Size, Cause>,
   outcomes: List<Outcome<Output, Cause>>,
 }
@@ -30,7 +31,7 @@ pub Report<Output: Owned + Copy + Json, Cause: Owned + Copy + Json> is StandIn {
       planner: @planner,
       in_doubt: @bookmark.in_doubt,
       streak: @bookmark.streak,
-      excused: @bookmark.excused,
+      excused: @bookmark.suspects,
       outcomes: @outcomes,
     }
   }
@@ -71,12 +72,12 @@ fn could_have_planned<Output: Owned, Cause: Owned>(
     return false
   }
 
-  // A search is of several items. It ends when one fails, and drops a suspect that succeeds.
+  // A search is of several items. It ends when one fails, and drops a hint whose item succeeds.
   search = planner.search else return true
   if not (search.start + 1 < search.end <= outcomes.size) { return false }
   if outcomes[search.start..search.end].any(outcome => outcome is :failed(_)) { return false }
-  suspect = search.suspect else return true
-  suspect >= search.start and outcomes[suspect] is :unsettled(_)
+  hinted = search.hinted else return true
+  hinted >= search.start and outcomes[hinted] is :unsettled(_)
 }
 
 fn Report.has_true_stop<Output: Owned, Cause: Owned + Json>(self) -> Bool {
@@ -92,10 +93,10 @@ fn Report.has_true_stop<Output: Owned, Cause: Owned + Json>(self) -> Bool {
   unsettled = @outcomes.count(outcome => outcome is :unsettled(_))
   match @stop {
     :finished => unsettled == 0
-    :out_of_calls | :unavailable(_) => unsettled > @bookmark.excused.size
+    :out_of_calls | :unavailable(_) => unsettled > @bookmark.suspects.size
     // Causes may have no `==`, so their texts are compared.
     :general_failure(cause) => @bookmark.streak.last() is some(position)
-      and @bookmark.excused.get(position) is some(last_cause)
+      and @bookmark.suspects.get(position) is some(last_cause)
       and json.encode(cause) == json.encode(last_cause)
     :unknown(_) | :wrong_result_count(_) => false
   }
@@ -103,7 +104,7 @@ fn Report.has_true_stop<Output: Owned, Cause: Owned + Json>(self) -> Bool {
 
 fn Report.has_enough_calls(self) -> Bool {
   has_success = @outcomes.any(outcome => outcome is :succeeded(_))
-  with_cause = @outcomes.count(outcome => outcome is :failed(_)) + @bookmark.excused.size
+  with_cause = @outcomes.count(outcome => outcome is :failed(_)) + @bookmark.suspects.size
 
   // Without a success, only finishing gets an item out of the streak and leaves it blamed. Every
   // item had then been rejected alone, before any of the present streak was named and tried again.
@@ -135,7 +136,7 @@ fn Report.has_possible_order(self) -> Bool {
   streak_end = streak_start + streak.size
   if @bookmark.in_doubt is some(batch) and batch.start != streak_end { return false }
 
-  (@bookmark.excused.is_empty() or @stop is :general_failure(_))
+  (@bookmark.suspects.is_empty() or @stop is :general_failure(_))
     and (every index, position in streak { position == streak_start + index })
     and every position, outcome in @outcomes {
       if outcome is :unsettled(_) { position >= streak_start } else { position < streak_end }

@@ -153,13 +153,13 @@ fn main() {
   )
   check_corrections("a long streak corrected", Options { ..singly, give_up_after: none }, _ => true)
   check_corrections(
-    "a long streak that's excused, corrected",
+    "a long streak of suspects, corrected",
     Options { ..singly, give_up_after: count - 1 },
     _ => true,
   )
 
   check_saving("a long streak", Options { ..singly, keep_order: true, give_up_after: none })
-  check_saving("a long streak that's excused", Options { ..singly, give_up_after: count - 1 })
+  check_saving("a long streak of suspects", Options { ..singly, give_up_after: count - 1 })
 
   check_keys("with keys", options)
 }

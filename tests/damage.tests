@@ -135,6 +135,11 @@ test "a search or a size that doesn't fit the outcomes is refused" {
   check_contradiction(searching, `"accepted_since_failure":0`, `"accepted_since_failure":3`)
 }
 
+test "a hint outside its search is refused in the words of the saved text" {
+  expect read(searching.replace(`"suspect":4`, `"suspect":7`)) fails problem
+    and "{problem}" == `"planner.search": breaks a rule on "end" and "suspect"`
+}
+
 fn with_digits_changed(text: Str, edit rng: random.Rng) -> Text {
   var changed = ""
   for char in text.chars {

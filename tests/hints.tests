@@ -4,7 +4,7 @@ fn first_bad(batch: [Int], is_bad: fn(Int) -> Bool) -> Int {
   batch.find_where(is_bad) else panic("a rejected batch has a bad item")
 }
 
-test "the items before a suspect go first, and then the suspect alone" {
+test "the items before a hinted one go first, and then that one alone" {
   run = import_hinting(6, plenty, item => item == 3, batch => first_bad(batch, item => item == 3))
   expect run.submitted == [[0, 1, 2, 3, 4, 5], [0, 1, 2], [3], [4, 5]]
   expect run.isolated(item => item == 3)

@@ -56,7 +56,7 @@ test "ten short runs blame nothing for an outage that they've noticed" {
   expect job.report.stop is :general_failure(_)
 }
 
-test "an excused streak is blamed, and not sent again, once an item further on is accepted" {
+test "suspects are blamed, and not sent again, once an item further on is accepted" {
   options = Options { ..singly, keep_order: false, give_up_after: 2 }
   var job = import_with(6, Options { ..options, max_calls: 2 }, refuse)
   expect job.report.unsettled().not_applied == positions(6) and job.report.stop is :out_of_calls
@@ -124,7 +124,7 @@ test "a streak that now looks general stops the run without a call" {
   expect job.report.unsettled().not_applied == positions(6)
 }
 
-test "an excused streak that no longer looks general is blamed without being sent again" {
+test "suspects whose streak no longer looks general are blamed without being sent again" {
   options = Options { ..singly, keep_order: false, max_calls: 2, give_up_after: 2 }
   var job = import_rejecting(6, options, _ => true)
   job.resume(Options { ..options, max_calls: each(0, 9), give_up_after: each(none, 3) }, accept)

@@ -64,7 +64,7 @@ test "a budget of nothing leaves everything unsettled" {
   expect run.report.outcomes == [:unsettled(:not_applied), :unsettled(:not_applied)]
 }
 
-test "the last suspect isn't blamed if the budget ends before it's tried alone" {
+test "the last item of a search isn't blamed if the budget ends before it's tried alone" {
   run = import_rejecting(2, Options { ..plenty, max_calls: 2 }, item => item == 1)
   expect run.report.outcomes == [:succeeded(0), :unsettled(:not_applied)]
   expect run.report.calls == 2 and run.report.stop is :out_of_calls
