@@ -2,7 +2,8 @@
 
 part of batches
 
-spec fn may_have_applied<Output: Owned, Cause: Owned>(answer: Answer<Output, Cause>) -> Bool {
+// Whether the batch that got this answer was applied, or may have been.
+spec fn may_mean_applied<Output: Owned, Cause: Owned>(answer: Answer<Output, Cause>) -> Bool {
   answer is :accepted(_) | :unknown(_)
 }
 
@@ -35,9 +36,9 @@ spec fn follows_from<Output: Owned, Cause: Owned>(
     :failed(cause) => is_lone_rejection(batch, answer)
       and answer is :rejected(given) | :rejected_at(_, given)
       and identical(given, cause)
-    :unsettled(:maybe_applied) => may_have_applied(answer) and not is_success(batch, answer)
+    :unsettled(:maybe_applied) => may_mean_applied(answer) and not is_success(batch, answer)
     :unsettled(:not_applied) =>
-      not may_have_applied(answer) and not is_lone_rejection(batch, answer)
+      not may_mean_applied(answer) and not is_lone_rejection(batch, answer)
   }
 }
 
@@ -96,10 +97,10 @@ internal spec fn is_borne_out<Item, Output: Owned, Cause: Owned>(
         and identical(given, cause)
     }
     :unsettled(:maybe_applied) => any submit<Item, Output, Cause>(_, batch) returned answer {
-      batch.has(position) and may_have_applied(answer)
+      batch.has(position) and may_mean_applied(answer)
     }
     :unsettled(:not_applied) => every submit<Item, Output, Cause>(_, batch) returned answer {
-      not (batch.has(position) and may_have_applied(answer))
+      not (batch.has(position) and may_mean_applied(answer))
     }
   }
 }
@@ -173,95 +174,4 @@ spec fn has_long_streak<Item, Output: Owned, Cause: Owned>(
 ) -> Bool {
   options.give_up_after is some(limit)
     and streak_length<Item, Output, Cause>(item_count, carried) >= limit + extra
-}
-
-// How many items README.md says are tried before a run gives up.
-spec fn Options.probes(self) -> Int {
-  if @keep_order { 0 } else { 8 }
-}
-
-// A budget that's enough whatever the answers are.
-internal spec fn Options.ample_budget(self, item_count: Size) -> Int {
-  item_count * (halvings(min(item_count, @max_batch_size else item_count)) + 2)
-}
-
-// The most calls that it can take to settle every open item.
-spec fn most_calls_left<Output: Owned, Cause: Owned>(
-  ledger: Ledger<Output, Cause>,
-  planner: Planner,
-) -> Int {
-  opaque
-
-  claim result >= if ledger.remaining is none { 0 } else { 1 }
-
-  span = ledger.remaining else return 0
-  planner.calls_to_settle(span.start)
-    + (ledger.open_count() - 1) * (halvings(planner.max_size()) + 2)
-}
-
-// Whether there's a finding just if a batch is in doubt, with any results being one for each item.
-spec fn Report.calls_for(self, finding: Finding<Output>?) -> Bool {
-  batch = @bookmark.in_doubt else return finding is none
-  finding is some(:not_applied)
-    or (finding is some(:applied(outputs)) and outputs.size == batch.end - batch.start)
-}
-
-// Whether each named item is in the list, and is known not to have been applied.
-spec fn Report.can_retry(self, retry: [Int], finding: Finding<Output>?) -> Bool {
-  every position in retry {
-    0 <= position < @outcomes.size
-      and (@outcomes[position] is :failed(_) | :unsettled(:not_applied)
-        or (@outcomes[position] is :unsettled(:maybe_applied) and finding is some(:not_applied)))
-  }
-}
-
-// Whether a run that resumes this report may submit an item.
-spec fn Report.leaves_to_do(self, position: Int, finding: Finding<Output>?, retry: [Int]) -> Bool {
-  match @recorded(position) {
-    :succeeded(_) => false
-    :failed(_) =>
-      retry.has(position) or (@stop is :general_failure(_) and @bookmark.streak.has(position))
-    :unsettled(:maybe_applied) => finding is some(:not_applied)
-    :unsettled(:not_applied) => true
-  }
-}
-
-// Whether this is the outcome of an item that isn't left to do.
-spec fn Report.settles_as(
-  self,
-  position: Int,
-  outcome: Outcome<Output, Cause>,
-  finding: Finding<Output>?,
-) -> Bool {
-  if @bookmark.in_doubt is some(batch) and batch.has(position) {
-    finding is some(:applied(outputs))
-      and outputs.size == batch.end - batch.start
-      and outcome is :succeeded(output)
-      and identical(output, outputs[position - batch.start])
-  } else {
-    identical(outcome, @recorded(position))
-  }
-}
-
-internal spec fn Report.has_key_digest(self, digest: Digest?) -> Bool { @key_digest == digest }
-
-spec fn Report.is_finished(self) -> Bool {
-  @stop is :finished and every outcome in @outcomes { outcome is not :unsettled(_) }
-}
-
-spec fn Report.streak_to_carry(self, finding: Finding<Output>?, retry: [Int]) -> [Int] {
-  is_over = @stop is :finished | :general_failure(_) or finding is some(:applied(_))
-  if is_over { [] } else { @bookmark.streak.filter(position => not retry.has(position)) }
-}
-
-// Whether a run can start from this ledger and planner.
-spec fn is_ready<Output: Owned, Cause: Owned>(
-  ledger: Ledger<Output, Cause>,
-  planner: Planner,
-  options: Options,
-) -> Bool {
-  ledger.has_distinct_streak()
-    and ledger.in_doubt is none
-    and planner.max_size() == options.first_batch_size(ledger.outcomes.size)
-    and planner.accepted_since_failure() <= count_succeeded(ledger.outcomes)
 }

@@ -52,7 +52,7 @@ pub fn run_applies_nothing_twice(items: [Int], options: Options) -> Report<Int, 
   // for those see the claims of `run`, which go by position.
   claim before Service.apply(sent) {
     if are_distinct(items) {
-      every item in sent { not may_have_applied(item) }
+      every item in sent { not may_have_been_applied(item) }
     }
   }
 
@@ -64,7 +64,7 @@ pub fn run_reports_what_happened(items: [Int], options: Options) -> Report<Int, 
   // What may have been applied is never reported as safe to send again.
   claim every position, outcome in result.outcomes {
     if are_distinct(items) and outcome is :unsettled(:not_applied) | :failed(_) {
-      position < items.size and not may_have_applied(items[position])
+      position < items.size and not may_have_been_applied(items[position])
     }
   }
 
@@ -204,7 +204,7 @@ spec fn are_distinct(items: [Int]) -> Bool {
   }
 }
 
-spec fn may_have_applied(item: Int) -> Bool {
+spec fn may_have_been_applied(item: Int) -> Bool {
   any Service.apply(sent) returned answer {
     sent.has(item) and answer is :accepted(_) | :unknown(_)
   }

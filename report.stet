@@ -62,6 +62,8 @@ internal spec fn Report.recorded(self, position: Int) -> Outcome<Output, Cause> 
   @bookmark.recorded(position, @outcomes[position])
 }
 
+internal spec fn Report.has_key_digest(self, digest: Digest?) -> Bool { @key_digest == digest }
+
 // The positions of the items that a run never settled, in input order.
 pub data Unsettled { not_applied: List<Int>, maybe_applied: List<Int> }
 

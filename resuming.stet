@@ -152,6 +152,59 @@ pub fn resume<Item, Output: Owned, Cause: Owned + Copy>(
   report.total_calls += earlier_calls
 }
 
+// Whether there's a finding just if a batch is in doubt, with any results being one for each item.
+spec fn Report.calls_for(self, finding: Finding<Output>?) -> Bool {
+  batch = @bookmark.in_doubt else return finding is none
+  finding is some(:not_applied)
+    or (finding is some(:applied(outputs)) and outputs.size == batch.end - batch.start)
+}
+
+// Whether each named item is in the list, and is known not to have been applied.
+spec fn Report.can_retry(self, retry: [Int], finding: Finding<Output>?) -> Bool {
+  every position in retry {
+    0 <= position < @outcomes.size
+      and (@outcomes[position] is :failed(_) | :unsettled(:not_applied)
+        or (@outcomes[position] is :unsettled(:maybe_applied) and finding is some(:not_applied)))
+  }
+}
+
+// Whether a run that resumes this report may submit an item.
+spec fn Report.leaves_to_do(self, position: Int, finding: Finding<Output>?, retry: [Int]) -> Bool {
+  match @recorded(position) {
+    :succeeded(_) => false
+    :failed(_) =>
+      retry.has(position) or (@stop is :general_failure(_) and @bookmark.streak.has(position))
+    :unsettled(:maybe_applied) => finding is some(:not_applied)
+    :unsettled(:not_applied) => true
+  }
+}
+
+// Whether this is the outcome of an item that isn't left to do.
+spec fn Report.settles_as(
+  self,
+  position: Int,
+  outcome: Outcome<Output, Cause>,
+  finding: Finding<Output>?,
+) -> Bool {
+  if @bookmark.in_doubt is some(batch) and batch.has(position) {
+    finding is some(:applied(outputs))
+      and outputs.size == batch.end - batch.start
+      and outcome is :succeeded(output)
+      and identical(output, outputs[position - batch.start])
+  } else {
+    identical(outcome, @recorded(position))
+  }
+}
+
+spec fn Report.is_finished(self) -> Bool {
+  @stop is :finished and every outcome in @outcomes { outcome is not :unsettled(_) }
+}
+
+spec fn Report.streak_to_carry(self, finding: Finding<Output>?, retry: [Int]) -> [Int] {
+  is_over = @stop is :finished | :general_failure(_) or finding is some(:applied(_))
+  if is_over { [] } else { @bookmark.streak.filter(position => not retry.has(position)) }
+}
+
 // Returns what the next run starts from.
 fn Report.reopen<Output: Owned, Cause: Owned + Copy>(
   take self,

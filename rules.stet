@@ -16,7 +16,7 @@ spec fn may_submit<Item, Output: Owned, Cause: Owned>(
 ) -> Bool {
   // An item that was applied, may have been, or was rejected alone is never submitted again.
   applies_nothing_twice = every submit<Item, Output, Cause>(_, earlier) returned answer {
-    if may_have_applied(answer) { earlier.end <= batch.start or batch.end <= earlier.start }
+    if may_mean_applied(answer) { earlier.end <= batch.start or batch.end <= earlier.start }
   }
 
   has_no_known_culprit = every position in batch.start..batch.end {
@@ -26,7 +26,7 @@ spec fn may_submit<Item, Output: Owned, Cause: Owned>(
   // No batch is too large. If the order is kept, none comes before one that was applied.
   is_within_limit = if options.max_batch_size is some(limit) { batch.end - batch.start <= limit }
   is_in_order = every submit<Item, Output, Cause>(_, earlier) returned answer {
-    if options.keep_order and may_have_applied(answer) { earlier.end <= batch.start }
+    if options.keep_order and may_mean_applied(answer) { earlier.end <= batch.start }
   }
 
   // Nothing is submitted after an answer that ends the run, or once it's time to give up.
@@ -121,4 +121,14 @@ spec fn gives_up_rightly<Item, Output: Owned, Cause: Owned>(
   } else {
     not have_probes_failed
   }
+}
+
+// How many items README.md says are tried before a run gives up.
+spec fn Options.probes(self) -> Int {
+  if @keep_order { 0 } else { 8 }
+}
+
+// A budget that's enough whatever the answers are.
+internal spec fn Options.ample_budget(self, item_count: Size) -> Int {
+  item_count * (halvings(min(item_count, @max_batch_size else item_count)) + 2)
 }

@@ -112,7 +112,7 @@ fn carry_on<Item, Output: Owned, Cause: Owned + Copy>(
 
     // What may have been applied is never open again.
     invariant every submit<Item, Output, Cause>(_, earlier) returned answer {
-      if may_have_applied(answer) {
+      if may_mean_applied(answer) {
         earlier.end <= items.size and every position in earlier.start..earlier.end {
           ledger.outcomes[position] is :succeeded(_) | :unsettled(:maybe_applied)
         }
@@ -122,7 +122,7 @@ fn carry_on<Item, Output: Owned, Cause: Owned + Copy>(
     // If the order is kept, it's before all that's open.
     invariant if options.keep_order and ledger.remaining is some(span) {
       every submit<Item, Output, Cause>(_, earlier) returned answer {
-        if may_have_applied(answer) { earlier.end <= span.start }
+        if may_mean_applied(answer) { earlier.end <= span.start }
       }
     }
 
@@ -158,7 +158,7 @@ fn carry_on<Item, Output: Owned, Cause: Owned + Copy>(
 
       // If two spans overlap, one of them has the other's start.
       prove every submit<Item, Output, Cause>(_, earlier) returned answer {
-        if may_have_applied(answer) {
+        if may_mean_applied(answer) {
           not batch.has(earlier.start) and not earlier.has(batch.start)
         }
       }
@@ -189,6 +189,32 @@ fn carry_on<Item, Output: Owned, Cause: Owned + Copy>(
     has_kept_order: options.keep_order,
     key_digest,
   }
+}
+
+// Whether a run can start from this ledger and planner.
+spec fn is_ready<Output: Owned, Cause: Owned>(
+  ledger: Ledger<Output, Cause>,
+  planner: Planner,
+  options: Options,
+) -> Bool {
+  ledger.has_distinct_streak()
+    and ledger.in_doubt is none
+    and planner.max_size() == options.first_batch_size(ledger.outcomes.size)
+    and planner.accepted_since_failure() <= count_succeeded(ledger.outcomes)
+}
+
+// The most calls that it can take to settle every open item.
+spec fn most_calls_left<Output: Owned, Cause: Owned>(
+  ledger: Ledger<Output, Cause>,
+  planner: Planner,
+) -> Int {
+  opaque
+
+  claim result >= if ledger.remaining is none { 0 } else { 1 }
+
+  span = ledger.remaining else return 0
+  planner.calls_to_settle(span.start)
+    + (ledger.open_count() - 1) * (halvings(planner.max_size()) + 2)
 }
 
 // This is the only call of `apply`. The claims of a run are about the calls of this function, and
@@ -231,7 +257,7 @@ fn record<Output: Owned, Cause: Owned>(
   claim if ledger.remaining is some(span) {
     (old ledger.remaining) is some(before)
       and before.start <= span.start
-      and if may_have_applied(old answer) and batch.start == before.start {
+      and if may_mean_applied(old answer) and batch.start == before.start {
         batch.end <= span.start
       }
   }
