@@ -3,7 +3,7 @@
 
 pub module
 
-part history, report, resuming, rules, running, saving
+part history, refusals, report, resuming, rules, running, saving
 
 import json { Json }
 import ./keys { Digest, digest_of }

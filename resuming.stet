@@ -8,51 +8,6 @@ pub type Finding<Output: Owned> =
   | applied(List<Output>)
   | not_applied
 
-// Why a job can't be resumed as it was asked to be.
-pub type Refusal =
-  // The list isn't as long as the one that the report is on.
-  | wrong_item_count(Mismatch)
-  // The keys aren't those that the job started with, or are in another order.
-  | wrong_keys
-  // The job started with keys, and none were given.
-  | keys_needed
-  // Keys were given, and the job started without them.
-  | unexpected_keys
-  // `keep_order` is set, but an earlier run of the job went without it.
-  | order_not_kept
-  // A batch is in doubt, and no finding was given.
-  | finding_needed
-  // A finding was given, and no batch is in doubt.
-  | nothing_in_doubt
-  // The finding doesn't have one result for each item in doubt.
-  | wrong_result_count(Mismatch)
-  // This position was named to be tried again, and is outside the list.
-  | no_such_position(Int)
-  // Items were named with `keep_order` set, and could be applied after later ones.
-  | retry_breaks_order
-  // The item at this position was named, and it has succeeded or the finding says it was applied.
-  | already_applied(Int)
-
-pub data Mismatch { expected: Size, given: Size }
-
-Refusal is Shown {
-  fn text(self) -> Text {
-    match self {
-      :wrong_item_count(count) => "the report is on {count.expected.with_noun("item", "items")}, but the list has {count.given}"
-      :wrong_keys => "the list's keys aren't the job's, or are in another order"
-      :keys_needed => "the job has keys, but none were given"
-      :unexpected_keys => "keys were given, but the job has none"
-      :order_not_kept => "the order can't be kept, since an earlier run went without it"
-      :finding_needed => "a batch is in doubt, and needs a finding"
-      :nothing_in_doubt => "a finding was given, but no batch is in doubt"
-      :wrong_result_count(count) => "a batch of {count.expected} was found applied with {count.given.with_noun("result", "results")}"
-      :no_such_position(position) => "position {position} is outside the list"
-      :retry_breaks_order => "items can't be tried again in a run that keeps the order"
-      :already_applied(position) => "item {position} was applied, and can't be tried again"
-    }
-  }
-}
-
 // Carries on from where `report` stopped, with all that its job has learned, and puts the new
 // report in its place. `items` has to be the same whole list, with any corrected items in their old
 // places. `retry` names the positions to try again, in any order, and their causes are forgotten.
@@ -134,8 +89,9 @@ pub fn resume<Item, Output: Owned, Cause: Owned + Copy>(
   }
 
   key_digest = digest_of(items, key_of)
-  if report.refusal(items.size, key_digest, options, finding) is some(refusal) { fail refusal }
-  if report.retry_refusal(retry, options, finding) is some(refusal) { fail refusal }
+  if report.refusal(items.size, key_digest, options, finding, retry) is some(refusal) {
+    fail refusal
+  }
 
   // The outcomes are moved and not copied, so a short run of a long job does little work.
   earlier_calls = report.total_calls
@@ -253,59 +209,6 @@ fn Report.reopen<Output: Owned, Cause: Owned + Copy>(
   ledger.retry(retry)
   planner.set_max_size(options.first_batch_size(ledger.outcomes.size))
   (ledger, planner)
-}
-
-fn Report.refusal(
-  self,
-  item_count: Size,
-  key_digest: Digest?,
-  options: Options,
-  finding: Finding<Output>?,
-) -> Refusal? {
-  if item_count != @outcomes.size {
-    return :wrong_item_count(Mismatch { expected: @outcomes.size, given: item_count })
-  }
-
-  if key_digest != @key_digest {
-    if key_digest is none { return :keys_needed }
-    return if @key_digest is none { :unexpected_keys } else { :wrong_keys }
-  }
-
-  if options.keep_order and not @has_kept_order { return :order_not_kept }
-
-  batch = @bookmark.in_doubt else return if finding is none { none } else { :nothing_in_doubt }
-  match finding else return :finding_needed {
-    :applied(outputs) if outputs.size != batch.size() =>
-      :wrong_result_count(Mismatch { expected: batch.size(), given: outputs.size })
-    :applied(_) | :not_applied => none
-  }
-}
-
-fn Report.retry_refusal(
-  self,
-  retry: [Int],
-  options: Options,
-  finding: Finding<Output>?,
-) -> Refusal? {
-  if retry.first_where(position => not (0 <= position < @outcomes.size)) is some(position) {
-    return :no_such_position(position)
-  }
-
-  if options.keep_order and not retry.is_empty() { return :retry_breaks_order }
-
-  // Submitting such an item would apply it twice.
-  :already_applied(try retry.first_where(position => was_applied(@outcomes[position], finding)))
-}
-
-fn was_applied<Output: Owned, Cause: Owned>(
-  outcome: Outcome<Output, Cause>,
-  finding: Finding<Output>?,
-) -> Bool {
-  match outcome {
-    :succeeded(_) => true
-    :unsettled(:maybe_applied) => finding is not some(:not_applied)
-    :failed(_) | :unsettled(:not_applied) => false
-  }
 }
 
 // The report on an empty list.
