@@ -177,10 +177,8 @@ pub fn Ledger.mark_not_applied(edit self, batch: Span) {
     batch.has(position) or identical(outcome, (old @outcomes)[position])
   }
 
-  for position in batch.start..batch.end { @outcomes[position] = :unsettled(:not_applied) }
+  open_again(batch, edit @outcomes, edit @remaining, edit @shortcuts)
   @in_doubt = none
-  @shortcuts.clear()
-  @remaining = trimmed(whole_list(@outcomes.size), @outcomes)
 }
 
 // Ends the streak, and leaves its items blamed for good.
@@ -198,10 +196,8 @@ pub fn Ledger.retry_streak(edit self) {
     }
   }
 
-  for position in @streak { @outcomes[position] = :unsettled(:not_applied) }
-  @streak.clear()
-  @shortcuts.clear()
-  @remaining = trimmed(whole_list(@outcomes.size), @outcomes)
+  streak = replace(edit @streak, [])
+  @retry(streak)
 }
 
 // Opens these items again, and takes them out of the streak.
@@ -222,12 +218,12 @@ pub fn Ledger.retry(edit self, positions: [Int]) {
     }
   }
 
-  // Most runs name nothing, and mustn't pay for a walk over the streak or lose their shortcuts.
+  // Most runs name nothing, and mustn't pay for a walk over the streak.
   if positions.is_empty() { return }
 
   for position in positions {
-    @outcomes[position] = :unsettled(:not_applied)
-    @remaining = widened(@remaining, position)
+    alone = Span { start: position, end: position + 1 }
+    open_again(alone, edit @outcomes, edit @remaining, edit @shortcuts)
   }
 
   prove every position in @streak {
@@ -235,12 +231,23 @@ pub fn Ledger.retry(edit self, positions: [Int]) {
   }
 
   @streak.retain(position => @outcomes[position] is :failed(_))
-  @shortcuts.clear()
 }
 
-fn widened(remaining: Span?, position: Size) -> Span {
-  span = remaining else return Span { start: position, end: position + 1 }
-  Span { start: min(span.start, position), end: max(span.end, position + 1) }
+// This is the one way that items are opened again. It can't take the whole ledger, whose claims
+// don't hold until the caller has taken them out of the streak, or out of doubt.
+fn open_again<Output: Owned, Cause: Owned>(
+  items: Span,
+  edit outcomes: List<Outcome<Output, Cause>>,
+  edit remaining: Span?,
+  edit shortcuts: Map<Size, Size>,
+) {
+  for position in items.start..items.end { outcomes[position] = :unsettled(:not_applied) }
+
+  before = remaining else items
+  remaining = Span { start: min(before.start, items.start), end: max(before.end, items.end) }
+
+  // A shortcut could now skip an open item.
+  if not shortcuts.is_empty() { shortcuts.clear() }
 }
 
 // Drops the items that aren't open from both ends of a span.
