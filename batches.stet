@@ -3,7 +3,7 @@
 
 pub module
 
-part history, refusals, report, resuming, rules, running, saving
+part history, job, refusals, report, resuming, rules, running, saving
 
 import json { Json }
 import ./keys { Digest, digest_of }
@@ -102,7 +102,7 @@ pub fn run<Item, Output: Owned, Cause: Owned + Copy>(
 
   claim result.total_calls == result.calls and result.key_digest == digest_of(items, key_of)
 
-  ledger = Ledger<Output, Cause>.new(items.size)
-  planner = Planner.new(options.first_batch_size(items.size))
-  carry_on(items, digest_of(items, key_of), ledger, planner, options, apply)
+  batch_size = options.first_batch_size(items.size)
+  job = Job<Output, Cause>.new(items.size, batch_size, digest_of(items, key_of))
+  carry_on(items, job, options, apply)
 }

@@ -94,18 +94,16 @@ pub fn resume<Item, Output: Owned, Cause: Owned + Copy>(
   }
 
   // The outcomes are moved and not copied, so a short run of a long job does little work.
-  earlier_calls = report.total_calls
-  (ledger, planner) = replace(edit report, Report.empty()).reopen(options, finding, retry)
+  job = replace(edit report, Report.empty()).reopen(options, finding, retry)
   prove if is_over {
-    ledger.remaining is none
-      and ledger.streak.is_empty()
+    job.ledger.remaining is none
+      and job.ledger.streak.is_empty()
       and every position, outcome in earlier.outcomes {
-        identical(ledger.outcomes[position], outcome)
+        identical(job.ledger.outcomes[position], outcome)
       }
   }
 
-  report = carry_on(items, key_digest, ledger, planner, options, apply)
-  report.total_calls += earlier_calls
+  report = carry_on(items, job, options, apply)
 }
 
 // Whether there's a finding just if a batch is in doubt, with any results being one for each item.
@@ -167,13 +165,14 @@ fn Report.reopen<Output: Owned, Cause: Owned + Copy>(
   options: Options,
   take finding: Finding<Output>?,
   retry: [Int],
-) -> (Ledger<Output, Cause>, Planner) {
+) -> Job<Output, Cause> {
   proved require @calls_for(finding) and @can_retry(retry, finding)
 
   claim never panics
-  claim result.0.outcomes.size == old @outcomes.size and is_ready(result.0, result.1, options)
-  claim result.0.streak == (old self).streak_to_carry(old finding, retry)
-  claim every position, outcome in result.0.outcomes {
+  claim result.ledger.outcomes.size == old @outcomes.size and result.is_ready(options)
+  claim result.earlier_calls == old @total_calls and result.key_digest == old @key_digest
+  claim result.ledger.streak == (old self).streak_to_carry(old finding, retry)
+  claim every position, outcome in result.ledger.outcomes {
     if (old self).leaves_to_do(position, old finding, retry) {
       is_open(outcome)
     } else {
@@ -208,20 +207,11 @@ fn Report.reopen<Output: Owned, Cause: Owned + Copy>(
 
   ledger.retry(retry)
   planner.set_max_size(options.first_batch_size(ledger.outcomes.size))
-  (ledger, planner)
+  Job { ledger, planner, earlier_calls: @total_calls, key_digest: @key_digest }
 }
 
 // The report on an empty list.
 fn Report.empty() -> Report<Output, Cause> {
-  (outcomes, bookmark) = Ledger<Output, Cause>.new(0).close(looks_general: false)
-  Report {
-    outcomes,
-    calls: 0,
-    total_calls: 0,
-    stop: :finished,
-    bookmark,
-    planner: Planner.new(1),
-    has_kept_order: true,
-    key_digest: none,
-  }
+  job = Job<Output, Cause>.new(0, batch_size: 1, key_digest: none)
+  job.close(calls: 0, stop: :finished, looks_general: false, has_kept_order: true)
 }

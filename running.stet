@@ -2,20 +2,18 @@
 
 part of batches
 
-// Submits the ledger's open items until there's a reason to stop. The report only counts these
-// calls.
+// Submits the job's open items until there's a reason to stop.
 fn carry_on<Item, Output: Owned, Cause: Owned + Copy>(
   items: [Item],
-  key_digest: Digest?,
-  take ledger: Ledger<Output, Cause>,
-  take planner: Planner,
+  take job: Job<Output, Cause>,
   options: Options,
   apply: fn([Item]) -> Answer<Output, Cause>,
 ) -> Report<Output, Cause> {
-  proved require ledger.outcomes.size == items.size and is_ready(ledger, planner, options)
+  proved require job.ledger.outcomes.size == items.size and job.is_ready(options)
+  require job.earlier_calls <= Int.max_value() - options.max_calls  // The total has to fit.
 
-  spec at_start = (old ledger).outcomes
-  spec carried = (old ledger).streak
+  spec at_start = (old job).ledger.outcomes
+  spec carried = (old job).ledger.streak
 
   // It keeps the rules of every run.
   claim terminates
@@ -56,20 +54,23 @@ fn carry_on<Item, Output: Owned, Cause: Owned + Copy>(
       == (before is :failed(_) or was_rejected_alone<Item, Output, Cause>(position))
   }
 
-  claim result.total_calls == result.calls and result.key_digest == key_digest
+  claim result.total_calls == (old job).earlier_calls + result.calls
+  claim result.key_digest == (old job).key_digest
 
   // With nothing open, it makes no call, and can only make suspects of a streak.
-  claim before submit(_, _) { (old ledger).remaining is not none }
-  claim if (old ledger).remaining is none and carried.is_empty() {
+  claim before submit(_, _) { (old job).ledger.remaining is not none }
+  claim if (old job).ledger.remaining is none and carried.is_empty() {
     every position, before in at_start { identical(result.outcomes[position], before) }
   }
 
+  edit ledger = job.ledger
+  edit planner = job.planner
   var calls = 0, stop: Stop<Cause>? = none
 
   while stop is none and ledger.remaining is some(remaining) {
     decreases options.max_calls - calls + if stop is none { 1 } else { 0 }
     invariant calls == submit.calls.size and calls <= options.max_calls
-    invariant if (old ledger).remaining is none {
+    invariant if (old job).ledger.remaining is none {
       ledger.remaining is none and ledger.streak == carried
     }
 
@@ -178,29 +179,7 @@ fn carry_on<Item, Output: Owned, Cause: Owned + Copy>(
     stop = :general_failure(cause)
   }
 
-  (outcomes, bookmark) = ledger.close(looks_general)
-  Report {
-    outcomes,
-    calls,
-    total_calls: calls,
-    stop: stop else :finished,
-    bookmark,
-    planner,
-    has_kept_order: options.keep_order,
-    key_digest,
-  }
-}
-
-// Whether a run can start from this ledger and planner.
-spec fn is_ready<Output: Owned, Cause: Owned>(
-  ledger: Ledger<Output, Cause>,
-  planner: Planner,
-  options: Options,
-) -> Bool {
-  ledger.has_distinct_streak()
-    and ledger.in_doubt is none
-    and planner.max_size() == options.first_batch_size(ledger.outcomes.size)
-    and planner.accepted_since_failure() <= count_succeeded(ledger.outcomes)
+  job.close(calls, stop else :finished, looks_general, has_kept_order: options.keep_order)
 }
 
 // The most calls that it can take to settle every open item.
