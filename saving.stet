@@ -41,6 +41,9 @@ pub Report<Output: Owned + Copy + Json, Cause: Owned + Copy + Json> is StandIn {
   fn from_stand_in(take saved: SavedReport<Output, Cause>) -> Report<Output, Cause>? {
     claim if result is some(read) { 0 <= read.total_calls <= 1 << 56 }
 
+    // No job has made more calls than a Size holds, and adding to such a total could overflow.
+    if Size.of(saved.total_calls) is none { return none }
+
     bookmark =
       try Bookmark.of(saved.outcomes, take saved.streak, take saved.excused, saved.in_doubt)
     if not could_have_planned(saved.planner, saved.outcomes) { return none }
@@ -103,26 +106,39 @@ fn Report.has_true_stop<Output: Owned, Cause: Owned + Json>(self) -> Bool {
 }
 
 fn Report.has_enough_calls(self) -> Bool {
+  Int(@was_ended_by_answer()) <= @calls <= @total_calls and @fewest_calls() <= @total_calls
+}
+
+fn Report.was_ended_by_answer(self) -> Bool {
+  @stop is :unavailable(_) | :unknown(_) | :wrong_result_count(_)
+}
+
+// No job reaches this report in fewer calls. It adds up the four kinds of call that leave a trace,
+// and no call is of two kinds.
+fn Report.fewest_calls(self) -> Int {
+  // One batch could have had every item that succeeded.
   has_success = @outcomes.any(outcome => outcome is :succeeded(_))
+  successes = Int(has_success)
+
+  // A search begins with a batch of several items that's rejected.
+  rejections_of_several = Int(@planner.search is not none)
+
+  // An answer that ended the latest run was no rejection, and hasn't led to a success yet.
+  endings = Int(@was_ended_by_answer())
+
+  successes + rejections_of_several + endings + @fewest_lone_rejections(has_success)
+}
+
+fn Report.fewest_lone_rejections(self, has_success: Bool) -> Int {
+  // Each item with a cause was rejected alone, and joined the streak then.
   with_cause = @outcomes.count(outcome => outcome is :failed(_)) + @bookmark.suspects.size
+  in_streak = @bookmark.streak.size
+  if has_success or with_cause <= in_streak { return with_cause }
 
-  // Without a success, only finishing gets an item out of the streak and leaves it blamed. Every
-  // item had then been rejected alone, before any of the present streak was named and tried again.
-  has_started_over = not has_success and with_cause > @bookmark.streak.size
-  lone_rejections = if has_started_over {
-    @outcomes.size + @bookmark.streak.size
-  } else {
-    with_cause
-  }
-
-  other_rejections = Int(@planner.search is not none)
-  acceptances = Int(has_success)
-  endings = Int(@stop is :unavailable(_) | :unknown(_) | :wrong_result_count(_))
-
-  // No job has made more calls than a Size holds, and adding to such a total could overflow.
-  endings <= @calls <= @total_calls
-    and lone_rejections + other_rejections + acceptances + endings <= @total_calls
-    and Size.of(@total_calls) is not none
+  // Some item has left the streak and kept its cause, which takes a success or a finished job. So
+  // this job once finished with no success, when every item had been rejected alone. Its streak
+  // then started from nothing, so each item in it now was rejected again after that.
+  @outcomes.size + in_streak
 }
 
 // Whether the items could have been settled in an order that leaves this streak.

@@ -112,6 +112,17 @@ test "counts of calls that can't be true are refused" {
   check_contradiction(retried, `"total_calls":3`, `"total_calls":2`)
 }
 
+test "a report is read with the fewest calls that could have led to it, and not with one less" {
+  // The first needs a success, a lone rejection and the rejection that began its search. The second
+  // needs a success, two lone rejections and the lost reply. The last needs a lone rejection of
+  // each item, and another of the one that was named.
+  (text, fewest) = each((searching, 3), (probing, 4), (given_up, 2), (retried, 3))
+  report = read(text)
+  counts = "\"calls\":{report.calls},\"total_calls\":{report.total_calls}"
+  expect read(text.replace(counts, "\"calls\":1,\"total_calls\":{fewest}")).total_calls == fewest
+  check_contradiction(text, counts, "\"calls\":1,\"total_calls\":{fewest - 1}")
+}
+
 test "a streak or an order that doesn't fit the outcomes is refused" {
   for streak in ["[]", "[1]", "[3]", "[8]", "[2,2]"] {
     check_contradiction(searching, "[2]", streak)
