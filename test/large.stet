@@ -10,6 +10,22 @@ const time_limit = 10s
 data WrongReport { shape: Text }
 data TooSlow { shape: Text }
 
+type Timer { shape: Text, limit: Duration, started: MonotonicTime }
+
+fn Timer.start(shape: Str, limit: Duration = time_limit) -> Timer {
+  Timer { shape, limit, started: Clock.monotonic() }
+}
+
+// A loop calls this as it goes, so that quadratic work fails without being waited for.
+fn Timer.check(self) {
+  if Clock.monotonic() - @started > @limit { fail TooSlow { shape: @shape } }
+}
+
+fn Timer.finish(self, what: Str) {
+  Console.print("{@shape}: {what} in {Clock.monotonic() - @started}")
+  @check()
+}
+
 fn answer(batch: [Int], is_bad: fn(Int) -> Bool) -> Answer<Int, Int> {
   if batch.first_where(is_bad) is some(item) { return :rejected(item % 3) }
   :accepted(copy batch)
@@ -17,11 +33,9 @@ fn answer(batch: [Int], is_bad: fn(Int) -> Bool) -> Answer<Int, Int> {
 
 fn check(shape: Str, options: Options, is_bad: fn(Int) -> Bool) {
   items = List.filled_by(count, item => item)
-  started = Clock.monotonic()
+  var timer = Timer.start(shape)
   report = batches.run(items, options, batch => answer(batch, is_bad))
-  elapsed = Clock.monotonic() - started
-  Console.print("{shape}: {report.calls} calls in {elapsed}")
-  if elapsed > time_limit { fail TooSlow { shape } }
+  timer.finish("{report.calls} calls")
 
   is_right = report.stop is :finished
     and items.all(
@@ -33,14 +47,14 @@ fn check(shape: Str, options: Options, is_bad: fn(Int) -> Bool) {
 
   // A job mustn't walk or copy the whole list for each run.
   short = Options { ..options, max_calls: 30 }
-  resumed = Clock.monotonic()
+  timer = Timer.start(shape)
   var job = batches.run(items, short, batch => answer(batch, is_bad))
   while job.stop is :out_of_calls {
     batches.resume(items, edit job, short, batch => answer(batch, is_bad))
-    if Clock.monotonic() - resumed > time_limit { fail TooSlow { shape } }
+    timer.check()
   }
 
-  Console.print("  in runs of 30 calls: {Clock.monotonic() - resumed}")
+  timer.finish("runs of 30 calls")
   if job.outcomes != report.outcomes or job.total_calls != report.calls {
     fail WrongReport { shape }
   }
@@ -53,7 +67,7 @@ fn check_corrections(shape: Str, options: Options, is_bad: fn(Int) -> Bool) {
   first = batches.run(items, options, batch => answer(batch, is_bad))
 
   var together = copy first
-  started = Clock.monotonic()
+  var timer = Timer.start(shape)
   batches.resume(
     items,
     edit together,
@@ -61,9 +75,7 @@ fn check_corrections(shape: Str, options: Options, is_bad: fn(Int) -> Bool) {
     batch => answer(batch, _ => false),
     retry: bad.reversed(),
   )
-  elapsed = Clock.monotonic() - started
-  Console.print("{shape}: {bad.size} named, and {together.calls} calls in {elapsed}")
-  if elapsed > time_limit { fail TooSlow { shape } }
+  timer.finish("{bad.size} named, and {together.calls} calls")
   if not items.all(item => together.outcomes[item] == :succeeded(item)) {
     fail WrongReport { shape }
   }
@@ -72,13 +84,13 @@ fn check_corrections(shape: Str, options: Options, is_bad: fn(Int) -> Bool) {
 
   // A finished job mustn't walk the whole list for each correction.
   var apart = first
-  restarted = Clock.monotonic()
+  timer = Timer.start(shape)
   for item in bad {
     batches.resume(items, edit apart, options, batch => answer(batch, _ => false), retry: [item])
-    if Clock.monotonic() - restarted > time_limit { fail TooSlow { shape } }
+    timer.check()
   }
 
-  Console.print("  in a run each: {Clock.monotonic() - restarted}")
+  timer.finish("a run for each")
   if apart.outcomes != together.outcomes { fail WrongReport { shape } }
 }
 
@@ -86,12 +98,10 @@ fn check_corrections(shape: Str, options: Options, is_bad: fn(Int) -> Bool) {
 fn check_saving(shape: Str, options: Options) {
   items = List.filled_by(count, item => item)
   report = batches.run(items, options, batch => answer(batch, _ => true))
-  started = Clock.monotonic()
+  timer = Timer.start(shape, 3 * time_limit)
   text = json.encode(report)
   read = json.decode_saved<Report<Int, Int>>(text)
-  elapsed = Clock.monotonic() - started
-  Console.print("{shape}: {text.size} bytes written and read in {elapsed}")
-  if elapsed > 3 * time_limit { fail TooSlow { shape } }
+  timer.finish("{text.size} bytes written and read")
   if read != report { fail WrongReport { shape } }
 
   with_cause = read.failures().values() + read.suspects().values()
@@ -106,7 +116,7 @@ fn check_keys(shape: Str, options: Options) {
   var swapped = copy items
   swapped.swap(count - 2, count - 1)
 
-  started = Clock.monotonic()
+  timer = Timer.start(shape, 3 * time_limit)
   var job = batches.run(
     items,
     Options { ..options, max_calls: 0 },
@@ -123,9 +133,7 @@ fn check_keys(shape: Str, options: Options) {
   if job.total_calls > 0 { fail WrongReport { shape } }
 
   batches.resume(items, edit job, options, batch => answer(batch, _ => false), key_of: key_of)
-  elapsed = Clock.monotonic() - started
-  Console.print("{shape}: started, refused and resumed in {elapsed}")
-  if elapsed > 3 * time_limit { fail TooSlow { shape } }
+  timer.finish("started, refused and resumed")
   if job.stop is not :finished { fail WrongReport { shape } }
 }
 
