@@ -28,7 +28,7 @@ spec fn Job.is_ready(self, options: Options) -> Bool {
 }
 
 // Ends a run that made `calls` calls.
-fn Job.close(
+inline fn Job.close(
   take self,
   calls: Size,
   take stop: Stop<Cause>,

@@ -235,7 +235,7 @@ pub fn Ledger.retry(edit self, positions: [Int]) {
 
 // This is the one way that items are opened again. It can't take the whole ledger, whose claims
 // don't hold until the caller has taken them out of the streak, or out of doubt.
-fn open_again<Output: Owned, Cause: Owned>(
+inline fn open_again<Output: Owned, Cause: Owned>(
   items: Span,
   edit outcomes: List<Outcome<Output, Cause>>,
   edit remaining: Span?,

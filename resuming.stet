@@ -212,6 +212,15 @@ fn Report.reopen<Output: Owned, Cause: Owned + Copy>(
 
 // The report on an empty list.
 fn Report.empty() -> Report<Output, Cause> {
-  job = Job<Output, Cause>.new(0, batch_size: 1, key_digest: none)
-  job.close(calls: 0, stop: :finished, looks_general: false, has_kept_order: true)
+  (outcomes, bookmark) = Ledger<Output, Cause>.new(0).close(looks_general: false)
+  Report {
+    outcomes,
+    calls: 0,
+    total_calls: 0,
+    stop: :finished,
+    bookmark,
+    planner: Planner.new(1),
+    has_kept_order: true,
+    key_digest: none,
+  }
 }
