@@ -1,5 +1,5 @@
 import batches { Answer, Finding, Mismatch, Options, Refusal, Unsettled }
-import ./importer { Import, accept, import_with, plenty, positions }
+import ./importer { Import, accept, import_with, plenty, positions, singly_in_any_order }
 
 const in_fours = Options { ..plenty, max_batch_size: 4 }
 
@@ -58,7 +58,7 @@ test "a finding is recorded with a budget of zero" {
 }
 
 test "a finding can finish a job, and get the streak before it blamed" {
-  options = Options { ..plenty, keep_order: false, max_batch_size: 1, give_up_after: 2 }
+  options = Options { ..singly_in_any_order, give_up_after: 2 }
   var job =
     import_with(3, options, batch => if batch == [2] { :unknown("late") } else { :rejected("bad") })
   expect job.report.unsettled() == Unsettled { not_applied: [0, 1], maybe_applied: [2] }

@@ -4,6 +4,9 @@ import batches { Answer, BatchSize, Finding, Options, Report }
 import json
 
 pub const plenty = Options { max_calls: 1_000_000, keep_order: true }
+pub const any_order = Options { ..plenty, keep_order: false }
+pub const singly_in_order = Options { ..plenty, max_batch_size: 1 }
+pub const singly_in_any_order = Options { ..any_order, max_batch_size: 1 }
 
 pub data Import { report: Report<Int, Text>, submitted: List<List<Int>> }
 
@@ -57,6 +60,11 @@ pub fn accept(batch: [Int]) -> Answer<Int, Text> { :accepted(batch.map(item => i
 
 pub fn reject_if_any(batch: [Int], is_bad: fn(Int) -> Bool) -> Answer<Int, Text> {
   if batch.any(is_bad) { :rejected("bad") } else { accept(batch) }
+}
+
+// Items 0 and 4 are bad, and the hint is at the first of them in the batch.
+pub fn hint_at_culprit(batch: [Int]) -> Answer<Int, Text> {
+  :rejected_at(batch.find_where(item => item == 0 or item == 4) else return accept(batch), "bad")
 }
 
 pub fn import_rejecting(count: Size, options: Options, is_bad: fn(Int) -> Bool) -> Import {

@@ -3,9 +3,7 @@
 import batches { Answer, Finding, Mismatch, Options, Refusal, Report }
 import json
 import random
-import ./importer { plenty, read_back }
-
-const any_order = Options { ..plenty, keep_order: false, max_batch_size: 1 }
+import ./importer { plenty, read_back, singly_in_any_order }
 
 data Row { key: Text, is_bad: Bool = false }
 
@@ -20,7 +18,7 @@ fn answer(batch: [Row]) -> Answer<Int, Text> {
 // Returns the keys of the rows that were submitted.
 fn resume_with_keys(rows: [Row], edit report: Report<Int, Text>, retry: [Int] = []) -> List<Text> {
   var submitted = List<Text>()
-  batches.resume(rows, edit report, any_order, batch => {
+  batches.resume(rows, edit report, singly_in_any_order, batch => {
     submitted.append(batch.map(row_key))
     answer(batch)
   }, retry: retry, key_of: row_key)
@@ -33,7 +31,7 @@ fn refusal_of(
   rows: [Row],
   report: Report<Int, Text>,
   key_of: (fn(Row) -> Text)?,
-  options: Options = any_order,
+  options: Options = singly_in_any_order,
   finding: Finding<Int>? = none,
   retry: [Int] = [],
 ) -> Refusal? {
@@ -56,7 +54,8 @@ fn refusal_of(
 
 test "a saved job only goes on with the same keys in the same order" {
   rows = rows_of(["a", "b", "c", "d"])
-  var report = read_back(batches.run(rows, Options { ..any_order, max_calls: 2 }, answer, row_key))
+  var report =
+    read_back(batches.run(rows, Options { ..singly_in_any_order, max_calls: 2 }, answer, row_key))
   expect refusal_of(rows_of(["d", "c", "b", "a"]), report, row_key) == :wrong_keys
   expect refusal_of(rows_of(["a", "b", "d", "c"]), report, row_key) == :wrong_keys
   expect refusal_of(rows_of(["a", "b", "c", "e"]), report, row_key) == :wrong_keys
@@ -69,13 +68,13 @@ test "a saved job only goes on with the same keys in the same order" {
 }
 
 test "keys that only differ in where one ends are refused" {
-  report = batches.run(rows_of(["ab", "c"]), any_order, answer, row_key)
+  report = batches.run(rows_of(["ab", "c"]), singly_in_any_order, answer, row_key)
   expect refusal_of(rows_of(["a", "bc"]), report, row_key) == :wrong_keys
 }
 
 test "keys are compared byte for byte, so items with equal ones can swap places" {
   var rows = rows_of(["a", "a", "\u{e9}"])
-  var report = batches.run(rows, Options { ..any_order, max_calls: 1 }, answer, row_key)
+  var report = batches.run(rows, Options { ..singly_in_any_order, max_calls: 1 }, answer, row_key)
   expect refusal_of(rows_of(["a", "a", "e\u{301}"]), report, row_key) == :wrong_keys
 
   rows.swap(0, 1)
@@ -84,17 +83,21 @@ test "keys are compared byte for byte, so items with equal ones can swap places"
 
 test "a job has keys from its start or never, even if its list is empty" {
   rows = rows_of(each([], [""], ["a", "b"]))
-  without_keys = read_back(batches.run(rows, any_order, answer))
+  without_keys = read_back(batches.run(rows, singly_in_any_order, answer))
   expect refusal_of(rows, without_keys, row_key) == :unexpected_keys
 
-  with_keys = read_back(batches.run(rows, any_order, answer, row_key))
+  with_keys = read_back(batches.run(rows, singly_in_any_order, answer, row_key))
   expect refusal_of(rows, with_keys, key_of: none) == :keys_needed
 }
 
 test "the refusal for the keys comes before those for the order, the finding and named items" {
-  report =
-    batches.run<Row, Int, Text>(rows_of(["a", "b"]), any_order, _ => :unknown("late"), row_key)
-  options = Options { ..any_order, keep_order: each(false, true) }
+  report = batches.run<Row, Int, Text>(
+    rows_of(["a", "b"]),
+    singly_in_any_order,
+    _ => :unknown("late"),
+    row_key,
+  )
+  options = Options { ..singly_in_any_order, keep_order: each(false, true) }
   finding: Finding<Int>? = each(none, :applied([]), :not_applied)
   retry: List<Int> = each([], [2])
   expect refusal_of(rows_of(["b", "a"]), report, row_key, options, finding, retry) == :wrong_keys
@@ -103,7 +106,7 @@ test "the refusal for the keys comes before those for the order, the finding and
 test "a corrected item has to keep its key" {
   var rows = rows_of(["a", "b", "c", "d"])
   rows[2].is_bad = true
-  var report = batches.run(rows, any_order, answer, row_key)
+  var report = batches.run(rows, singly_in_any_order, answer, row_key)
   expect report.stop is :finished and report.calls == 4
 
   expect refusal_of(rows_of(["a", "b", "e", "d"]), report, row_key, retry: [2]) == :wrong_keys
@@ -132,7 +135,7 @@ const awkward_keys: List<Text> = [
 test "each pair of awkward keys resumes its own job, and no other" {
   lists = awkward_keys.flat_map(first => awkward_keys.map(second => rows_of([first, second])))
   started = lists[each(0..lists.size)]
-  report = batches.run(started, any_order, answer, row_key)
+  report = batches.run(started, singly_in_any_order, answer, row_key)
   for rows in lists {
     expect refusal_of(rows, report, row_key) == if rows == started { none } else { :wrong_keys }
   }
@@ -175,7 +178,7 @@ test "however the list changes between runs, each key is applied once" (
 }
 
 test "the saved text doesn't hold the keys" {
-  text = json.encode(batches.run(rows_of(["secret"]), any_order, answer, row_key))
+  text = json.encode(batches.run(rows_of(["secret"]), singly_in_any_order, answer, row_key))
   expect not text.contains("secret")
 }
 

@@ -1,7 +1,5 @@
 import batches { Options }
-import ./importer { import_rejecting, plenty, positions }
-
-const any_order = Options { ..plenty, keep_order: false }
+import ./importer { any_order, import_rejecting, plenty, positions, singly_in_any_order }
 
 fn is_in_stretch(item: Int) -> Bool { 100 <= item < 600 }
 
@@ -36,7 +34,7 @@ test "an outage takes eight more calls, spread over the list, and nothing is bla
 }
 
 test "nothing is blamed if the budget ends among the probes" {
-  run = import_rejecting(100, Options { ..any_order, max_batch_size: 1, max_calls: 23 }, _ => true)
+  run = import_rejecting(100, Options { ..singly_in_any_order, max_calls: 23 }, _ => true)
   expect run.report.stop is :out_of_calls
   expect run.report.unsettled().not_applied == positions(100)
 }

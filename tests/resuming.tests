@@ -1,9 +1,10 @@
 import batches { Answer, Mismatch, Options }
-import ./importer { accept, import_rejecting, import_with, plenty, positions, reject_if_any }
+import ./importer {
+  accept, any_order, hint_at_culprit, import_rejecting, import_with, plenty, positions,
+  reject_if_any, singly_in_any_order, singly_in_order,
+}
 
-const singly = Options { ..plenty, max_batch_size: 1 }
-
-fn refuse(batch: [Int]) -> Answer<Int, Text> { :rejected("refused {batch[0]}") }
+fn reject_by_position(batch: [Int]) -> Answer<Int, Text> { :rejected("bad at {batch[0]}") }
 
 test "a job goes on from the batch that was unavailable, and then has nothing to do" {
   options = Options { ..plenty, max_batch_size: 4 }
@@ -32,12 +33,12 @@ test "a finished job keeps its outcomes, even if its last streak would now look 
 }
 
 test "a streak carries over, and starts from nothing after a general failure" {
-  options = Options { ..singly, max_calls: 2, give_up_after: 3 }
+  options = Options { ..singly_in_order, max_calls: 2, give_up_after: 3 }
   var job = import_rejecting(6, options, _ => true)
   expect job.report.failures().into_list() == [("bad", [0, 1])]
 
-  job.resume(options, refuse)
-  expect job.submitted == [[2]] and job.report.stop == :general_failure("refused 2")
+  job.resume(options, reject_by_position)
+  expect job.submitted == [[2]] and job.report.stop == :general_failure("bad at 2")
   expect job.report.unsettled().not_applied == positions(6)
 
   job.resume(Options { ..options, max_calls: 100 }, accept)
@@ -47,9 +48,9 @@ test "a streak carries over, and starts from nothing after a general failure" {
 
 test "ten short runs blame nothing for an outage that they've noticed" {
   options = Options { max_calls: 30, keep_order: each(true, false) }
-  var job = import_with(10_000, options, refuse)
+  var job = import_with(10_000, options, reject_by_position)
   for _ in 1..10 {
-    job.resume(options, refuse)
+    job.resume(options, reject_by_position)
     expect job.report.failures().is_empty()
   }
 
@@ -57,8 +58,8 @@ test "ten short runs blame nothing for an outage that they've noticed" {
 }
 
 test "suspects are blamed, and not sent again, once an item further on is accepted" {
-  options = Options { ..singly, keep_order: false, give_up_after: 2 }
-  var job = import_with(6, Options { ..options, max_calls: 2 }, refuse)
+  options = Options { ..singly_in_any_order, give_up_after: 2 }
+  var job = import_with(6, Options { ..options, max_calls: 2 }, reject_by_position)
   expect job.report.unsettled().not_applied == positions(6) and job.report.stop is :out_of_calls
 
   before = copy job.report
@@ -73,13 +74,13 @@ test "suspects are blamed, and not sent again, once an item further on is accept
 
   job.resume(options, batch => reject_if_any(batch, item => item < 2))
   expect job.submitted == [[5], [2], [3], [4]] and job.report.stop is :finished
-  expect job.report.failures().into_list() == [("refused 0", [0]), ("refused 1", [1])]
+  expect job.report.failures().into_list() == [("bad at 0", [0]), ("bad at 1", [1])]
 }
 
 test "the order can be given up, but not taken up again" {
-  var job = import_with(6, Options { ..singly, max_calls: 1 }, accept)
-  job.resume(Options { ..singly, max_calls: each(0, 1, 9), keep_order: false }, accept)
-  expect job.resume(singly, accept) fails :order_not_kept
+  var job = import_with(6, Options { ..singly_in_order, max_calls: 1 }, accept)
+  job.resume(Options { ..singly_in_any_order, max_calls: each(0, 1, 9) }, accept)
+  expect job.resume(singly_in_order, accept) fails :order_not_kept
 }
 
 fn is_in_stretch(item: Int) -> Bool { 100 <= item < 125 }
@@ -118,30 +119,28 @@ test "under a larger limit, batches grow from the size that they had reached" {
 }
 
 test "a streak that now looks general stops the run without a call" {
-  var job = import_with(6, Options { ..singly, max_calls: 3 }, refuse)
-  job.resume(Options { ..singly, max_calls: each(0, 9), give_up_after: each(2, 3) }, accept)
-  expect job.submitted.is_empty() and job.report.stop == :general_failure("refused 2")
+  var job = import_with(6, Options { ..singly_in_order, max_calls: 3 }, reject_by_position)
+  job.resume(
+    Options { ..singly_in_order, max_calls: each(0, 9), give_up_after: each(2, 3) },
+    accept,
+  )
+  expect job.submitted.is_empty() and job.report.stop == :general_failure("bad at 2")
   expect job.report.unsettled().not_applied == positions(6)
 }
 
 test "suspects whose streak no longer looks general are blamed without being sent again" {
-  options = Options { ..singly, keep_order: false, max_calls: 2, give_up_after: 2 }
+  options = Options { ..singly_in_any_order, max_calls: 2, give_up_after: 2 }
   var job = import_rejecting(6, options, _ => true)
   job.resume(Options { ..options, max_calls: each(0, 9), give_up_after: each(none, 3) }, accept)
   expect job.report.failures().into_list() == [("bad", [0, 1])]
   expect job.submitted.all(batch => batch[0] >= 2)
 }
 
-fn hint_at_culprit(batch: [Int]) -> Answer<Int, Text> {
-  :rejected_at(batch.find_where(item => item == 0 or item == 4) else return accept(batch), "bad")
-}
-
 test "a search goes on after a smaller give_up_after has had an item further on tried" {
-  options = Options { ..plenty, keep_order: false }
-  var job = import_with(100, Options { ..options, max_calls: 3 }, hint_at_culprit)
+  var job = import_with(100, Options { ..any_order, max_calls: 3 }, hint_at_culprit)
   expect job.submitted == [positions(100), [0], positions(10)[1..]]
 
-  job.resume(Options { ..options, give_up_after: 1 }, hint_at_culprit)
+  job.resume(Options { ..any_order, give_up_after: 1 }, hint_at_culprit)
   expect job.submitted[..3] == [[99], [1, 2, 3], [4]]
   expect job.isolated(item => item == 0 or item == 4)
 }

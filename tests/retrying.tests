@@ -2,24 +2,22 @@
 
 import batches { Answer, Options, Refusal, Unsettled }
 import ./importer {
-  Import, accept, import_rejecting, import_with, plenty, positions, read_back, reject_if_any,
+  Import, accept, any_order, hint_at_culprit, import_rejecting, import_with, positions, read_back,
+  reject_if_any, singly_in_any_order, singly_in_order,
 }
 
-const in_order = Options { ..plenty, max_batch_size: 1 }
-const any_order = Options { ..in_order, keep_order: false }
-
-fn refuse(_batch: [Int]) -> Answer<Int, Text> { :rejected("still bad") }
+fn reject_as_still_bad(_batch: [Int]) -> Answer<Int, Text> { :rejected("still bad") }
 
 // Ten items, of which 2 and 7 have failed.
 fn finished_job() -> Import {
-  job = import_rejecting(10, in_order, item => item == 2 or item == 7)
+  job = import_rejecting(10, singly_in_order, item => item == 2 or item == 7)
   expect job.report.stop is :finished and job.report.calls == 10
   job
 }
 
 // Ten items, of which 1 has failed and 3 is in doubt.
 fn job_in_doubt() -> Import {
-  import_with(10, any_order, batch => if batch == [3] {
+  import_with(10, singly_in_any_order, batch => if batch == [3] {
     :unknown("late")
   } else {
     reject_if_any(batch, item => item == 1)
@@ -28,14 +26,14 @@ fn job_in_doubt() -> Import {
 
 test "corrected items are submitted once each, in input order" {
   var job = finished_job()
-  job.resume(any_order, accept, retry: [7, 2, 7])
+  job.resume(singly_in_any_order, accept, retry: [7, 2, 7])
   expect job.submitted == [[2], [7]] and job.isolated(_ => false)
   expect job.report.calls == 2 and job.report.total_calls == 12
 }
 
 test "an item that's still bad gets its new cause, and the others keep theirs" {
   var job = finished_job()
-  job.resume(any_order, refuse, retry: [2])
+  job.resume(singly_in_any_order, reject_as_still_bad, retry: [2])
   expect job.submitted == [[2]]
   expect job.report.failures().into_list() == [("still bad", [2]), ("bad", [7])]
   expect job.report.stop is :finished and job.report.total_calls == 11
@@ -43,21 +41,25 @@ test "an item that's still bad gets its new cause, and the others keep theirs" {
 
 test "naming is recorded with a budget of zero, and survives saving" {
   var job = finished_job()
-  job.resume(Options { ..any_order, max_calls: 0 }, accept, retry: [2, 7])
+  job.resume(Options { ..singly_in_any_order, max_calls: 0 }, accept, retry: [2, 7])
   expect job.report.unsettled() == Unsettled { not_applied: [2, 7], maybe_applied: [] }
   expect job.report.failures().is_empty() and job.report.stop is :out_of_calls
   expect job.report.calls == 0 and job.report.total_calls == 10
 
   job.report = read_back(job.report)
-  job.resume(any_order, accept)
+  job.resume(singly_in_any_order, accept)
   expect job.submitted == [[2], [7]] and job.isolated(_ => false)
 }
 
 test "a job whose items all failed is read back after some are named" {
-  var job = import_rejecting(3, each(in_order, any_order), _ => true)
-  job.resume(Options { ..any_order, max_calls: each(0..=2) }, refuse, retry: [0, 2])
+  var job = import_rejecting(3, each(singly_in_order, singly_in_any_order), _ => true)
+  job.resume(
+    Options { ..singly_in_any_order, max_calls: each(0..=2) },
+    reject_as_still_bad,
+    retry: [0, 2],
+  )
   job.report = read_back(job.report)
-  job.resume(any_order, refuse)
+  job.resume(singly_in_any_order, reject_as_still_bad)
   expect job.report.failures().into_list() == [("still bad", [0, 2]), ("bad", [1])]
 }
 
@@ -65,18 +67,21 @@ test "a position outside the list is refused, and so is naming any with the orde
   var job = finished_job()
   before = copy job.report
   outside = each(10, -1, Int.max_value(), Int.min_value())
-  expect job.resume(any_order, accept, retry: [2, outside]) fails Refusal.no_such_position(outside)
+  expect job.resume(singly_in_any_order, accept, retry: [
+    2,
+    outside,
+  ]) fails Refusal.no_such_position(outside)
   expect job.submitted.is_empty() and job.report == before
 
-  expect job.resume(in_order, accept, retry: [2]) fails :retry_breaks_order
+  expect job.resume(singly_in_order, accept, retry: [2]) fails :retry_breaks_order
   expect job.submitted.is_empty() and job.report == before
 
-  job.resume(in_order, accept, retry: [])
+  job.resume(singly_in_order, accept, retry: [])
   expect job.report.stop is :finished and job.report.calls == 0
 }
 
 test "a named item leaves a streak that looked general" {
-  options = Options { ..any_order, give_up_after: 2 }
+  options = Options { ..singly_in_any_order, give_up_after: 2 }
   var job = import_rejecting(6, Options { ..options, max_calls: 2 }, item => item < 2)
   expect job.report.unsettled().not_applied == positions(6) and job.report.stop is :out_of_calls
 
@@ -86,7 +91,7 @@ test "a named item leaves a streak that looked general" {
 }
 
 test "a job that had finished starts its streak from nothing" {
-  options = Options { ..any_order, give_up_after: 3 }
+  options = Options { ..singly_in_any_order, give_up_after: 3 }
   var job = import_rejecting(5, options, item => item is 0 | 3 | 4)
   expect job.report.stop is :finished and job.report.calls == 5
 
@@ -96,11 +101,11 @@ test "a job that had finished starts its streak from nothing" {
 }
 
 test "the failures of named items can look general" {
-  options = Options { ..any_order, give_up_after: 2 }
+  options = Options { ..singly_in_any_order, give_up_after: 2 }
   var job = import_rejecting(6, options, item => item % 2 == 0)
   expect job.report.stop is :finished and job.report.calls == 6
 
-  job.resume(options, refuse, retry: [0, 2, 4])
+  job.resume(options, reject_as_still_bad, retry: [0, 2, 4])
   expect job.submitted == [[0], [2], [4]] and job.report.stop == :general_failure("still bad")
   expect job.report.unsettled().not_applied == [0, 2, 4]
   expect job.report.results() == [(1, 10), (3, 30), (5, 50)]
@@ -108,9 +113,9 @@ test "the failures of named items can look general" {
 
 test "a batch in doubt still needs its finding" {
   var job = job_in_doubt()
-  expect job.resume(any_order, accept, retry: [1]) fails :finding_needed
+  expect job.resume(singly_in_any_order, accept, retry: [1]) fails :finding_needed
 
-  job.resume(any_order, accept, :applied([30]), retry: [1])
+  job.resume(singly_in_any_order, accept, :applied([30]), retry: [1])
   expect job.submitted == [[1], [4], [5], [6], [7], [8], [9]] and job.isolated(_ => false)
   expect job.report.total_calls == 11
 }
@@ -119,7 +124,7 @@ test "naming an item that succeeded, or is found applied, is refused" {
   var job = job_in_doubt()
   before = copy job.report
   applied = each(0, 3)
-  expect job.resume(any_order, accept, :applied([30]), retry: [
+  expect job.resume(singly_in_any_order, accept, :applied([30]), retry: [
     1,
     applied,
     2,
@@ -129,8 +134,8 @@ test "naming an item that succeeded, or is found applied, is refused" {
 
 test "naming an item that's left to do, or is found not applied, changes nothing" {
   var job = job_in_doubt(), plain = job_in_doubt()
-  job.resume(any_order, accept, :not_applied, retry: [8, 3])
-  plain.resume(any_order, accept, :not_applied)
+  job.resume(singly_in_any_order, accept, :not_applied, retry: [8, 3])
+  plain.resume(singly_in_any_order, accept, :not_applied)
   expect job == plain
 }
 
@@ -140,39 +145,33 @@ test "the older refusals come first, and then the position, the order and what w
   expect batches.resume(
     positions(9),
     edit job.report,
-    in_order,
+    singly_in_order,
     accept,
     retry: retry,
   ) fails :wrong_item_count(_)
-  expect job.resume(in_order, accept, retry: retry) fails :order_not_kept
-  expect job.resume(any_order, accept, retry: retry) fails :finding_needed
-  expect job.resume(any_order, accept, :applied([]), retry) fails :wrong_result_count(_)
+  expect job.resume(singly_in_order, accept, retry: retry) fails :order_not_kept
+  expect job.resume(singly_in_any_order, accept, retry: retry) fails :finding_needed
+  expect job.resume(singly_in_any_order, accept, :applied([]), retry) fails :wrong_result_count(_)
 
   job = finished_job()
-  expect job.resume(in_order, accept, :not_applied, retry) fails :nothing_in_doubt
-  expect job.resume(in_order, accept, retry: retry) fails :no_such_position(11)
-  expect job.resume(in_order, accept, retry: [0]) fails :retry_breaks_order
+  expect job.resume(singly_in_order, accept, :not_applied, retry) fails :nothing_in_doubt
+  expect job.resume(singly_in_order, accept, retry: retry) fails :no_such_position(11)
+  expect job.resume(singly_in_order, accept, retry: [0]) fails :retry_breaks_order
 }
 
 test "neighboring corrections share a batch, and scattered ones take a call each" {
-  options = Options { ..plenty, keep_order: false }
-  var job = import_rejecting(1000, options, item => item is 10 | 11 | 12 | 50 | 90)
-  job.resume(options, accept, retry: [90, 12, 50, 10, 11])
+  var job = import_rejecting(1000, any_order, item => item is 10 | 11 | 12 | 50 | 90)
+  job.resume(any_order, accept, retry: [90, 12, 50, 10, 11])
   expect job.submitted == [[10, 11, 12], [50], [90]] and job.isolated(_ => false)
 }
 
-fn hint_at_culprit(batch: [Int]) -> Answer<Int, Text> {
-  :rejected_at(batch.find_where(item => item == 0 or item == 4) else return accept(batch), "bad")
-}
-
 test "a search goes on after a named item before it" {
-  options = Options { ..plenty, keep_order: false }
-  var job = import_with(100, Options { ..options, max_calls: 4 }, hint_at_culprit)
+  var job = import_with(100, Options { ..any_order, max_calls: 4 }, hint_at_culprit)
   expect job.submitted == [positions(100), [0], positions(10)[1..], [1, 2, 3]]
 
   is_corrected = each(true, false)
   job.resume(
-    options,
+    any_order,
     batch => if is_corrected and batch == [0] { accept(batch) } else { hint_at_culprit(batch) },
     retry: [0],
   )
@@ -180,16 +179,15 @@ test "a search goes on after a named item before it" {
 }
 
 test "a batch of named items only ends a search if it's rejected" {
-  options = Options { ..plenty, keep_order: false }
-  var job = import_rejecting(16, Options { ..options, max_calls: 12 }, item => item is 0 | 1 | 15)
+  var job = import_rejecting(16, Options { ..any_order, max_calls: 12 }, item => item is 0 | 1 | 15)
   expect job.report.failures().into_list() == [("bad", [0, 1])]
   expect job.submitted[11] == positions(16)[10..]
 
   var still_bad = copy job
-  job.resume(options, batch => reject_if_any(batch, item => item == 15), retry: [0, 1])
+  job.resume(any_order, batch => reject_if_any(batch, item => item == 15), retry: [0, 1])
   expect job.submitted == [[0, 1], [10, 11, 12], [13], [14], [15]] and job.report.total_calls == 17
 
-  still_bad.resume(options, batch => reject_if_any(batch, item => item is 1 | 15), retry: [0, 1])
+  still_bad.resume(any_order, batch => reject_if_any(batch, item => item is 1 | 15), retry: [0, 1])
   expect still_bad.submitted == [[0, 1], [0], [1], [10, 11, 12], [13, 14, 15], [13], [14], [15]]
   expect still_bad.report.total_calls == 20
 }

@@ -1,5 +1,5 @@
 import batches { Answer, Options, ResultCount, Stop, Unsettled }
-import ./importer { accept, import_with, plenty, positions }
+import ./importer { accept, import_with, plenty, positions, singly_in_any_order }
 
 const in_pairs = Options { ..plenty, max_batch_size: 2 }
 
@@ -51,7 +51,7 @@ test "an answer that stops the run among the probes isn't reported as a general 
   ending = each(endings)
   last_call = 20 + each(1..=8)
   var calls = 0
-  run = import_with(100, Options { ..plenty, keep_order: false, max_batch_size: 1 }, _ => {
+  run = import_with(100, singly_in_any_order, _ => {
     calls += 1
     if calls < last_call { :rejected("bad") } else { ending.answer }
   })
