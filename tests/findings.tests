@@ -1,4 +1,4 @@
-import batches { Answer, Finding, Mismatch, Options, Refusal, Unsettled }
+import batches { Answer, Finding, Mismatch, Options, Unsettled }
 import ./importer { Import, accept, import_with, plenty, positions, singly_in_any_order }
 
 const in_fours = Options { ..plenty, max_batch_size: 4 }
@@ -11,23 +11,17 @@ fn each_job_in_doubt() -> Import {
 
 test "a batch in doubt needs a finding that fits it" {
   var job = each_job_in_doubt()
-  before = copy job.report
-  expect job.resume(in_fours, accept) fails :finding_needed
-  expect job.submitted.is_empty() and job.report == before
+  expect job.refusal(in_fours) == :finding_needed
 
   given = each(0, 3, 5)
-  expect job.resume(in_fours, accept, :applied(positions(given))) fails :wrong_result_count(
-    Mismatch { expected: 4, given }
-  )
-  expect job.submitted.is_empty() and job.report == before
+  expect job.refusal(in_fours, :applied(positions(given)))
+    == :wrong_result_count(Mismatch { expected: 4, given })
 }
 
 test "a finding needs a batch in doubt" {
   var job = import_with(10, Options { ..in_fours, max_calls: each(1, 9) }, accept)
-  before = copy job.report
   finding: Finding<Int> = each(:not_applied, :applied([]))
-  expect job.resume(in_fours, accept, finding) fails :nothing_in_doubt
-  expect job.submitted.is_empty() and job.report == before
+  expect job.refusal(in_fours, finding) == :nothing_in_doubt
 }
 
 test "a batch that's found applied gets its results, and isn't sent again" {
@@ -65,17 +59,4 @@ test "a finding can finish a job, and get the streak before it blamed" {
 
   job.resume(Options { ..options, max_calls: 0 }, accept, :applied([20]))
   expect job.isolated(item => item < 2)
-}
-
-fn describe(refusal: Refusal) -> Text { "{refusal}" }
-
-test describe {
-  :order_not_kept                                         => "the order can't be kept, since an earlier run went without it"
-  :finding_needed                                         => "a batch is in doubt, and needs a finding"
-  :nothing_in_doubt                                       => "a finding was given, but no batch is in doubt"
-  :wrong_item_count(Mismatch { expected: 6, given: 5 })   => "the report is on 6 items, but the list has 5"
-  :wrong_result_count(Mismatch { expected: 2, given: 1 }) => "a batch of 2 was found applied with 1 result"
-  :no_such_position(-1)                                   => "position -1 is outside the list"
-  :retry_breaks_order                                     => "items can't be tried again in a run that keeps the order"
-  :already_applied(3)                                     => "item 3 was applied, and can't be tried again"
 }

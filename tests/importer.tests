@@ -1,6 +1,6 @@
 // A batch function for the tests. Its items are their own positions, and it keeps each batch.
 
-import batches { Answer, BatchSize, Finding, Options, Report }
+import batches { Answer, BatchSize, Finding, Options, Refusal, Report }
 import json
 
 pub const plenty = Options { max_calls: 1_000_000, keep_order: true }
@@ -46,6 +46,42 @@ pub fn Import.resume(
     @submitted.push(copy batch)
     answer(batch)
   }, finding, retry)
+}
+
+// Resumes a job and returns any refusal. It checks that no call is made, and that a refusal changes
+// nothing.
+pub fn refusal_of<Item>(
+  items: [Item],
+  edit report: Report<Int, Text>,
+  key_of: (fn(Item) -> Text)?,
+  options: Options = singly_in_any_order,
+  finding: Finding<Int>? = none,
+  retry: [Int] = [],
+) -> Refusal? {
+  before = copy report
+  batches.resume(
+    items,
+    edit report,
+    options,
+    _ => panic("no call is made"),
+    finding,
+    retry,
+    key_of,
+  ) catch refusal {
+    expect report == before
+    return refusal
+  }
+
+  none
+}
+
+pub fn Import.refusal(
+  edit self,
+  options: Options,
+  finding: Finding<Int>? = none,
+  retry: [Int] = [],
+) -> Refusal? {
+  refusal_of(positions(@report.outcomes.size), edit @report, key_of: none, options, finding, retry)
 }
 
 // Returns what another process would read.

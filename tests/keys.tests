@@ -1,9 +1,9 @@
 // Jobs whose items have keys.
 
-import batches { Answer, Finding, Mismatch, Options, Refusal, Report }
+import batches { Answer, Finding, Mismatch, Options, Report }
 import json
 import random
-import ./importer { plenty, read_back, singly_in_any_order }
+import ./importer { plenty, read_back, refusal_of, singly_in_any_order }
 
 data Row { key: Text, is_bad: Bool = false }
 
@@ -26,41 +26,15 @@ fn resume_with_keys(rows: [Row], edit report: Report<Int, Text>, retry: [Int] = 
   submitted
 }
 
-// Checks that a resumption makes no call and changes nothing, and returns any refusal.
-fn refusal_of(
-  rows: [Row],
-  report: Report<Int, Text>,
-  key_of: (fn(Row) -> Text)?,
-  options: Options = singly_in_any_order,
-  finding: Finding<Int>? = none,
-  retry: [Int] = [],
-) -> Refusal? {
-  var resumed = copy report
-  batches.resume(
-    rows,
-    edit resumed,
-    options,
-    _ => panic("no call is made"),
-    finding,
-    retry,
-    key_of,
-  ) catch refusal {
-    expect resumed == report
-    return refusal
-  }
-
-  none
-}
-
 test "a saved job only goes on with the same keys in the same order" {
   rows = rows_of(["a", "b", "c", "d"])
   var report =
     read_back(batches.run(rows, Options { ..singly_in_any_order, max_calls: 2 }, answer, row_key))
-  expect refusal_of(rows_of(["d", "c", "b", "a"]), report, row_key) == :wrong_keys
-  expect refusal_of(rows_of(["a", "b", "d", "c"]), report, row_key) == :wrong_keys
-  expect refusal_of(rows_of(["a", "b", "c", "e"]), report, row_key) == :wrong_keys
-  expect refusal_of(rows, report, key_of: none) == :keys_needed
-  expect refusal_of(rows[..3], report, row_key)
+  expect refusal_of(rows_of(["d", "c", "b", "a"]), edit report, row_key) == :wrong_keys
+  expect refusal_of(rows_of(["a", "b", "d", "c"]), edit report, row_key) == :wrong_keys
+  expect refusal_of(rows_of(["a", "b", "c", "e"]), edit report, row_key) == :wrong_keys
+  expect refusal_of(rows, edit report, key_of: none) == :keys_needed
+  expect refusal_of(rows[..3], edit report, row_key)
     == :wrong_item_count(Mismatch { expected: 4, given: 3 })
 
   expect resume_with_keys(rows, edit report) == ["c", "d"]
@@ -68,14 +42,14 @@ test "a saved job only goes on with the same keys in the same order" {
 }
 
 test "keys that only differ in where one ends are refused" {
-  report = batches.run(rows_of(["ab", "c"]), singly_in_any_order, answer, row_key)
-  expect refusal_of(rows_of(["a", "bc"]), report, row_key) == :wrong_keys
+  var report = batches.run(rows_of(["ab", "c"]), singly_in_any_order, answer, row_key)
+  expect refusal_of(rows_of(["a", "bc"]), edit report, row_key) == :wrong_keys
 }
 
 test "keys are compared byte for byte, so items with equal ones can swap places" {
   var rows = rows_of(["a", "a", "\u{e9}"])
   var report = batches.run(rows, Options { ..singly_in_any_order, max_calls: 1 }, answer, row_key)
-  expect refusal_of(rows_of(["a", "a", "e\u{301}"]), report, row_key) == :wrong_keys
+  expect refusal_of(rows_of(["a", "a", "e\u{301}"]), edit report, row_key) == :wrong_keys
 
   rows.swap(0, 1)
   expect resume_with_keys(rows, edit report) == ["a", "\u{e9}"] and report.stop is :finished
@@ -83,15 +57,15 @@ test "keys are compared byte for byte, so items with equal ones can swap places"
 
 test "a job has keys from its start or never, even if its list is empty" {
   rows = rows_of(each([], [""], ["a", "b"]))
-  without_keys = read_back(batches.run(rows, singly_in_any_order, answer))
-  expect refusal_of(rows, without_keys, row_key) == :unexpected_keys
+  var without_keys = read_back(batches.run(rows, singly_in_any_order, answer))
+  expect refusal_of(rows, edit without_keys, row_key) == :unexpected_keys
 
-  with_keys = read_back(batches.run(rows, singly_in_any_order, answer, row_key))
-  expect refusal_of(rows, with_keys, key_of: none) == :keys_needed
+  var with_keys = read_back(batches.run(rows, singly_in_any_order, answer, row_key))
+  expect refusal_of(rows, edit with_keys, key_of: none) == :keys_needed
 }
 
 test "the refusal for the keys comes before those for the order, the finding and named items" {
-  report = batches.run<Row, Int, Text>(
+  var report = batches.run<Row, Int, Text>(
     rows_of(["a", "b"]),
     singly_in_any_order,
     _ => :unknown("late"),
@@ -100,7 +74,8 @@ test "the refusal for the keys comes before those for the order, the finding and
   options = Options { ..singly_in_any_order, keep_order: each(false, true) }
   finding: Finding<Int>? = each(none, :applied([]), :not_applied)
   retry: List<Int> = each([], [2])
-  expect refusal_of(rows_of(["b", "a"]), report, row_key, options, finding, retry) == :wrong_keys
+  expect refusal_of(rows_of(["b", "a"]), edit report, row_key, options, finding, retry)
+    == :wrong_keys
 }
 
 test "a corrected item has to keep its key" {
@@ -109,7 +84,7 @@ test "a corrected item has to keep its key" {
   var report = batches.run(rows, singly_in_any_order, answer, row_key)
   expect report.stop is :finished and report.calls == 4
 
-  expect refusal_of(rows_of(["a", "b", "e", "d"]), report, row_key, retry: [2]) == :wrong_keys
+  expect refusal_of(rows_of(["a", "b", "e", "d"]), edit report, row_key, retry: [2]) == :wrong_keys
 
   rows[2].is_bad = false
   expect resume_with_keys(rows, edit report, retry: [2]) == ["c"] and report.results().size == 4
@@ -135,9 +110,10 @@ const awkward_keys: List<Text> = [
 test "each pair of awkward keys resumes its own job, and no other" {
   lists = awkward_keys.flat_map(first => awkward_keys.map(second => rows_of([first, second])))
   started = lists[each(0..lists.size)]
-  report = batches.run(started, singly_in_any_order, answer, row_key)
+  var report = batches.run(started, singly_in_any_order, answer, row_key)
   for rows in lists {
-    expect refusal_of(rows, report, row_key) == if rows == started { none } else { :wrong_keys }
+    expect refusal_of(rows, edit report, row_key)
+      == if rows == started { none } else { :wrong_keys }
   }
 }
 
@@ -170,7 +146,7 @@ test "however the list changes between runs, each key is applied once" (
         answer(batch)
       }, key_of: row_key)
     } else {
-      expect refusal_of(given, report, row_key, options) == :wrong_keys
+      expect refusal_of(given, edit report, row_key, options) == :wrong_keys
     }
   }
 
@@ -180,12 +156,4 @@ test "however the list changes between runs, each key is applied once" (
 test "the saved text doesn't hold the keys" {
   text = json.encode(batches.run(rows_of(["secret"]), singly_in_any_order, answer, row_key))
   expect not text.contains("secret")
-}
-
-fn describe(refusal: Refusal) -> Text { "{refusal}" }
-
-test describe {
-  :wrong_keys      => "the list's keys aren't the job's, or are in another order"
-  :keys_needed     => "the job has keys, but none were given"
-  :unexpected_keys => "keys were given, but the job has none"
 }

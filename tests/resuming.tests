@@ -1,6 +1,6 @@
 import batches { Answer, Mismatch, Options }
 import ./importer {
-  accept, any_order, hint_at_culprit, import_rejecting, import_with, plenty, positions,
+  accept, any_order, hint_at_culprit, import_rejecting, import_with, plenty, positions, refusal_of,
   reject_if_any, singly_in_any_order, singly_in_order,
 }
 
@@ -62,15 +62,9 @@ test "suspects are blamed, and not sent again, once an item further on is accept
   var job = import_with(6, Options { ..options, max_calls: 2 }, reject_by_position)
   expect job.report.unsettled().not_applied == positions(6) and job.report.stop is :out_of_calls
 
-  before = copy job.report
-  expect batches.resume(
-    positions(5),
-    edit job.report,
-    options,
-    _ => panic("no call is made"),
-  ) fails :wrong_item_count(Mismatch { expected: 6, given: 5 })
-  expect job.resume(Options { ..options, keep_order: true }, accept) fails :order_not_kept
-  expect job.submitted.is_empty() and job.report == before
+  expect refusal_of(positions(5), edit job.report, key_of: none, options)
+    == :wrong_item_count(Mismatch { expected: 6, given: 5 })
+  expect job.refusal(Options { ..options, keep_order: true }) == :order_not_kept
 
   job.resume(options, batch => reject_if_any(batch, item => item < 2))
   expect job.submitted == [[5], [2], [3], [4]] and job.report.stop is :finished
@@ -80,7 +74,7 @@ test "suspects are blamed, and not sent again, once an item further on is accept
 test "the order can be given up, but not taken up again" {
   var job = import_with(6, Options { ..singly_in_order, max_calls: 1 }, accept)
   job.resume(Options { ..singly_in_any_order, max_calls: each(0, 1, 9) }, accept)
-  expect job.resume(singly_in_order, accept) fails :order_not_kept
+  expect job.refusal(singly_in_order) == :order_not_kept
 }
 
 fn is_in_stretch(item: Int) -> Bool { 100 <= item < 125 }

@@ -1,9 +1,9 @@
 // Items that are named to be tried again.
 
-import batches { Answer, Options, Refusal, Unsettled }
+import batches { Answer, Options, Unsettled }
 import ./importer {
   Import, accept, any_order, hint_at_culprit, import_rejecting, import_with, positions, read_back,
-  reject_if_any, singly_in_any_order, singly_in_order,
+  refusal_of, reject_if_any, singly_in_any_order, singly_in_order,
 }
 
 fn reject_as_still_bad(_batch: [Int]) -> Answer<Int, Text> { :rejected("still bad") }
@@ -65,16 +65,9 @@ test "a job whose items all failed is read back after some are named" {
 
 test "a position outside the list is refused, and so is naming any with the order kept" {
   var job = finished_job()
-  before = copy job.report
   outside = each(10, -1, Int.max_value(), Int.min_value())
-  expect job.resume(singly_in_any_order, accept, retry: [
-    2,
-    outside,
-  ]) fails Refusal.no_such_position(outside)
-  expect job.submitted.is_empty() and job.report == before
-
-  expect job.resume(singly_in_order, accept, retry: [2]) fails :retry_breaks_order
-  expect job.submitted.is_empty() and job.report == before
+  expect job.refusal(singly_in_any_order, retry: [2, outside]) == :no_such_position(outside)
+  expect job.refusal(singly_in_order, retry: [2]) == :retry_breaks_order
 
   job.resume(singly_in_order, accept, retry: [])
   expect job.report.stop is :finished and job.report.calls == 0
@@ -113,7 +106,7 @@ test "the failures of named items can look general" {
 
 test "a batch in doubt still needs its finding" {
   var job = job_in_doubt()
-  expect job.resume(singly_in_any_order, accept, retry: [1]) fails :finding_needed
+  expect job.refusal(singly_in_any_order, retry: [1]) == :finding_needed
 
   job.resume(singly_in_any_order, accept, :applied([30]), retry: [1])
   expect job.submitted == [[1], [4], [5], [6], [7], [8], [9]] and job.isolated(_ => false)
@@ -122,14 +115,9 @@ test "a batch in doubt still needs its finding" {
 
 test "naming an item that succeeded, or is found applied, is refused" {
   var job = job_in_doubt()
-  before = copy job.report
   applied = each(0, 3)
-  expect job.resume(singly_in_any_order, accept, :applied([30]), retry: [
-    1,
-    applied,
-    2,
-  ]) fails Refusal.already_applied(applied)
-  expect job.submitted.is_empty() and job.report == before
+  expect job.refusal(singly_in_any_order, :applied([30]), retry: [1, applied, 2])
+    == :already_applied(applied)
 }
 
 test "naming an item that's left to do, or is found not applied, changes nothing" {
@@ -139,24 +127,19 @@ test "naming an item that's left to do, or is found not applied, changes nothing
   expect job == plain
 }
 
-test "the older refusals come first, and then the position, the order and what was applied" {
+test "the refusals for the list, the order and the finding come before those for named items" {
   var job = job_in_doubt()
   retry = [0, 11, 10]
-  expect batches.resume(
-    positions(9),
-    edit job.report,
-    singly_in_order,
-    accept,
-    retry: retry,
-  ) fails :wrong_item_count(_)
-  expect job.resume(singly_in_order, accept, retry: retry) fails :order_not_kept
-  expect job.resume(singly_in_any_order, accept, retry: retry) fails :finding_needed
-  expect job.resume(singly_in_any_order, accept, :applied([]), retry) fails :wrong_result_count(_)
+  expect refusal_of(positions(9), edit job.report, key_of: none, singly_in_order, retry: retry)
+    is some(:wrong_item_count(_))
+  expect job.refusal(singly_in_order, retry: retry) == :order_not_kept
+  expect job.refusal(singly_in_any_order, retry: retry) == :finding_needed
+  expect job.refusal(singly_in_any_order, :applied([]), retry) is some(:wrong_result_count(_))
 
   job = finished_job()
-  expect job.resume(singly_in_order, accept, :not_applied, retry) fails :nothing_in_doubt
-  expect job.resume(singly_in_order, accept, retry: retry) fails :no_such_position(11)
-  expect job.resume(singly_in_order, accept, retry: [0]) fails :retry_breaks_order
+  expect job.refusal(singly_in_order, :not_applied, retry) == :nothing_in_doubt
+  expect job.refusal(singly_in_order, retry: retry) == :no_such_position(11)
+  expect job.refusal(singly_in_order, retry: [0]) == :retry_breaks_order
 }
 
 test "neighboring corrections share a batch, and scattered ones take a call each" {
