@@ -19,7 +19,7 @@ const keyed = `{"stop":"out_of_calls","calls":1,"total_calls":1,"has_kept_order"
 
 fn read(text: Str) -> Report<Int, Text> { json.decode_saved<Report<Int, Text>>(text) }
 
-test "a job goes on from text that this version wrote" {
+test "a job goes on from saved text in which a probe is in doubt" {
   var report = read(probing)
   batches.resume(
     positions(5),
@@ -35,19 +35,19 @@ test "a job goes on from text that this version wrote" {
 
 fn key_of(item: Int) -> Text { "{item}" }
 
-test "a job with keys goes on from text that this version wrote" {
+test "a job with keys goes on from saved text that has their digest" {
   var report = read(keyed)
   batches.resume(positions(2), edit report, plenty, accept, key_of: key_of)
   expect report.results() == [(0, 0), (1, 10)]
 }
 
-test "text from before there were keys opens as a job without them" {
+test "text with no digest opens as a job without keys" {
   var report = read(each(searching, probing, given_up, retried))
   items = positions(report.outcomes.size)
   expect batches.resume(items, edit report, plenty, accept, key_of: key_of) fails :unexpected_keys
 }
 
-test "text from before there were suspects gives them too" {
+test "the items that saved text calls excused are its suspects" {
   expect read(probing).suspects().into_list() == [("one", [1]), ("two", [2])]
   expect read(given_up).suspects().into_list() == [("zero", [0]), ("one", [1])]
   expect read(searching).suspects().is_empty()

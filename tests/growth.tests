@@ -22,6 +22,12 @@ test "under a raised or lifted limit, batches double from the size that they had
   expect sizes(job) == [10, 20, 40, 80]
 }
 
+test "a job that made one call in fours goes on with 4, 8 and 16 once its limit is lifted" {
+  var job = import_with(32, limited(4, max_calls: 1), accept)
+  job.resume(plenty, accept)
+  expect sizes(job) == [4, 8, 16]
+}
+
 test "a limit that was lowered and is lifted doesn't bring the old size back" {
   var job = import_with(10_000, limited(1000, max_calls: 1), accept)
   job.resume(limited(10, max_calls: 1), accept)

@@ -106,12 +106,6 @@ test "a smaller limit on batches holds for the search that's under way" {
   expect job.submitted.all(batch => batch.size <= 10) and job.isolated(item => item == 999)
 }
 
-test "under a larger limit, batches grow from the size that they had reached" {
-  var job = import_with(32, Options { ..plenty, max_calls: 1, max_batch_size: 4 }, accept)
-  job.resume(plenty, accept)
-  expect job.submitted.map(batch => batch.size) == [4, 8, 16]
-}
-
 test "a streak that now looks general stops the run without a call" {
   var job = import_with(6, Options { ..singly_in_order, max_calls: 3 }, reject_by_position)
   job.resume(
