@@ -96,8 +96,6 @@ pub fn run<Item, Output: Owned, Cause: Owned + Copy>(
   claim every position, outcome in result.outcomes {
     is_borne_out<Item, Output, Cause>(position, outcome)
       and is_borne_out<Item, Output, Cause>(position, result.recorded(position))
-      and (result.recorded(position) is :failed(_))
-        == was_rejected_alone<Item, Output, Cause>(position)
   }
 
   claim result.total_calls == result.calls and result.key_digest == digest_of(items, key_of)

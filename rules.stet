@@ -84,14 +84,19 @@ spec fn says_why_it_stopped<Item, Output: Owned, Cause: Owned>(
     and (report.stop is :unknown(_) | :wrong_result_count(_)) == is_in_doubt
 }
 
-// The items that have a failure on record are blamed, except those of a streak that looks general.
+// Each item that was rejected alone has a failure on record. Those that have one are blamed, except
+// for a streak that looks general.
 spec fn blames_rightly<Item, Output: Owned, Cause: Owned>(
   report: Report<Output, Cause>,
   item_count: Int,
   options: Options,
   carried: [Int],
 ) -> Bool {
-  every position, outcome in report.outcomes {
+  is_each_recorded = every position in 0..item_count {
+    if was_rejected_alone<Item, Output, Cause>(position) { report.recorded(position) is :failed(_) }
+  }
+
+  is_each_recorded and every position, outcome in report.outcomes {
     (outcome is :failed(_))
       == (report.recorded(position) is :failed(_)
         and not (is_in_streak<Item, Output, Cause>(position, carried)

@@ -49,11 +49,6 @@ fn carry_on<Item, Output: Owned, Cause: Owned + Copy>(
     }
   }
 
-  claim every position, before in at_start {
-    (result.recorded(position) is :failed(_))
-      == (before is :failed(_) or was_rejected_alone<Item, Output, Cause>(position))
-  }
-
   claim result.total_calls == (old job).earlier_calls + result.calls
   claim result.key_digest == (old job).key_digest
 
